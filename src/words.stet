@@ -1,0 +1,78 @@
+// How keys and text are written, both in rule files and in what the program prints. A word is
+// either bare, or in double quotes with JSON's escapes.
+import json
+import scan
+import unicode
+
+pub data Word { chars: List<Char>, is_quoted: Bool }
+
+pub table WordError | message: Str {
+  unclosed_quote    | `a quote isn't closed (for the key " itself, write "\"")`
+  bad_escape        | `a quoted word has a bad escape or a raw control character`
+  text_after_quote  | "a closing quote needs a space after it"
+}
+
+// Splits a line at white space, up to a word that begins with #, which starts a comment.
+pub fn split(line: Str) -> List<Word> {
+  var scanner = scan.new(line), words = List<Word>()
+  loop {
+    _ = scanner.eat_chars_while(c => c.is_space())
+    match scanner.peek() {
+      none | some('#') => return words
+      some('"') => words.push(Word { chars: read_quoted(edit scanner), is_quoted: true })
+      some(_) => {
+        bare = scanner.eat_chars_while(c => not c.is_space())
+        words.push(Word { chars: bare.char_list(), is_quoted: false })
+      }
+    }
+  }
+}
+
+fn read_quoted(edit scanner: scan.Scanner) -> List<Char> {
+  start = scanner.offset()
+  _ = scanner.next()
+  while not scanner.eat(`"`) {
+    _ = scanner.eat(`\`)
+    if scanner.next() is none { fail WordError.unclosed_quote }
+  }
+
+  text = json.decode_strict<Text>(scanner.text_since(start)) catch _ { fail WordError.bad_escape }
+  if scanner.peek() is some(next) and not next.is_space() { fail WordError.text_after_quote }
+  text.char_list()
+}
+
+// Whether this is a word of the syntax, such as the arrow. A quoted word never is.
+pub fn Word.is_keyword(self, keyword: Str) -> Bool {
+  not @is_quoted and @chars == keyword.char_list()
+}
+
+// Writes the characters as one word that `split` reads back, and that's safe to show on a terminal.
+pub fn spell(chars: [Char]) -> Text {
+  is_bare = chars.first() is some(first)
+    and first is not '"' | '#'
+    and chars.all(c => c != ' ' and not needs_escape(c))
+  if is_bare { return Text.from_chars(chars) }
+
+  var quoted = "\""
+  for c in chars {
+    match c {
+      '"' | '\\' => quoted.add("\\{c}")
+      '\t' => quoted.add(`\t`)
+      '\n' => quoted.add(`\n`)
+      _ if needs_escape(c) => quoted.add(unicode_escape(c))
+      else => quoted.push_char(c)
+    }
+  }
+
+  quoted + "\""
+}
+
+fn needs_escape(c: Char) -> Bool { c.is_unsafe_to_print() or not unicode.is_printable(c) }
+
+// As in JSON, a character beyond U+FFFF is written as a surrogate pair.
+fn unicode_escape(c: Char) -> Text {
+  code = Int(c)
+  if code <= 0xffff { return "\\u{code.hex(4)}" }
+  offset = code - 0x10000
+  "\\u{(0xd800 + offset / 0x400).hex(4)}\\u{(0xdc00 + offset % 0x400).hex(4)}"
+}
