@@ -1,0 +1,82 @@
+// Typing rules: reading them from a file, and layering one file's rules over another's.
+import ./words
+
+// A key is one Unicode character.
+pub type Keys = List<Char> where it.size > 0
+
+pub data Place { file: Text, line: Int }
+
+Place is Shown {
+  fn text(self) -> Text { "{@file}:{@line}" }
+}
+
+// What a match does: it commits `text`, and puts `kept` in front of the keys that are still unread.
+pub data Rule { text: List<Char>, kept: List<Char>, place: Place }
+
+// Each rule, by the keys that it matches.
+pub type Rules = Map<Keys, Rule>
+
+pub data Mistake { place: Place, message: Text }
+
+// The rules of one file. It can only be used if it has no mistakes.
+pub data Layer { rules: Rules, mistakes: List<Mistake> }
+
+type LineError = not_utf8 | bad_word(words.WordError) | not_a_rule | no_keys | repeated(Place)
+
+fn LineError.message(self) -> Text {
+  match self {
+    :not_utf8 => "the line isn't UTF-8"
+    :bad_word(error) => error.message
+    :not_a_rule => "expected `KEYS -> TEXT`, or `KEYS -> TEXT keep KEYS`"
+    :no_keys => "a rule needs at least one key to match"
+    :repeated(first) => "these keys already have a rule, on line {first.line}"
+  }
+}
+
+// Reads a rule file, which has at most one rule on each line. `file` names it in messages.
+pub fn parse(file: Str, source: [u8]) -> Layer {
+  var layer = Layer { rules: Map(), mistakes: [] }
+  lines = (source.strip_prefix("\u{feff}") else source).split('\n').list()
+  for index, line in lines {
+    place = Place { file, line: index + 1 }
+    add_line(edit layer.rules, line, place) catch error {
+      layer.mistakes.push(Mistake { place, message: error.message() })
+    }
+  }
+
+  layer
+}
+
+fn add_line(edit rules: Rules, line: [u8], place: Place) {
+  source = line.utf8() else fail LineError.not_utf8
+  line_words = words.split(source) catch error { fail LineError.bad_word(error) }
+  if line_words.is_empty() { return }
+
+  [matched, arrow, text, ..] = line_words else fail LineError.not_a_rule
+  if not arrow.is_keyword("->") { fail LineError.not_a_rule }
+  kept: List<Char> = match line_words[3..] {
+    [] => []
+    [keep, keys] if keep.is_keyword("keep") => keys.chars
+    else => fail LineError.not_a_rule
+  }
+
+  keys = Keys.of(copy matched.chars) else fail LineError.no_keys
+  if rules.get(keys) is some(first) { fail LineError.repeated(first.place) }
+  rules[keys] = Rule { text: text.chars, kept, place }
+}
+
+// Lays personal rules over shared ones.
+pub fn overlay(take shared_rules: Rules, personal_rules: Rules) -> Rules {
+  claim every keys: Keys {
+    result.get(keys) == (personal_rules.get(keys) else (old shared_rules).get(keys))
+  }
+
+  for keys, rule in personal_rules { shared_rules[keys] = rule }
+  shared_rules
+}
+
+// Writes a rule as a line of a rule file.
+pub fn spell(keys: [Char], rule: Rule) -> Text {
+  line = "{words.spell(keys)} -> {words.spell(rule.text)}"
+  if rule.kept.is_empty() { line } else { "{line} keep {words.spell(rule.kept)}" }
+}
