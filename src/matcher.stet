@@ -1,0 +1,121 @@
+// Applies the rules directly to some keys, and notices if that would never end. The compiler fills
+// in its table from these runs.
+import ./rules { Rule, Rules }
+
+const root = 0
+
+// There's a node of the trie for each sequence of keys that some rule begins with.
+pub data Node { keys: List<Char>, rule: Rule? = none, children: Map<Char, Size> = Map() }
+
+// Whether typing can stop here to wait for another key. At any other node, its rule applies at
+// once.
+pub fn Node.can_wait(self) -> Bool { @keys.is_empty() or not @children.is_empty() }
+
+// The nodes are sorted by their keys, so the order of the rules makes no difference.
+pub type Trie { pub readonly nodes: List<Node> }
+
+pub fn Trie.new(rules: Rules) -> Trie {
+  var nodes: List<Node> = [Node { keys: [] }]
+  for keys in rules.keys().sorted() {
+    var node: Size = root
+    for at, key in keys {
+      fresh = nodes.size
+      node = nodes[node].children.get_or_insert(key, fresh)
+      if node == fresh { nodes.push(Node { keys: keys[..=at] }) }
+    }
+
+    nodes[node].rule = rules[keys]
+  }
+
+  Trie { nodes }
+}
+
+// A moment at which a run had read all its keys, and would have waited at `node` if more could
+// come. By then, it had made the first `text_size` characters of its text.
+pub data Pause { text_size: Size, node: Size }
+
+// There's always a last pause, at the root, with all of the text.
+pub data Run { text: List<Char>, pauses: List<Pause> }
+
+// Typing the keys in `typed` and then ending the input would apply the rules in `cycle` forever.
+pub data Endless { typed: List<Char>, cycle: List<(List<Char>, Rule)> }
+
+// Types the keys, and then ends the input.
+pub fn Trie.run(self, keys: [Char]) -> Run {
+  var run = Run { text: [], pauses: [] }, watch = LoopWatch {}
+  var unread = keys.reversed()  // A stack, with the next key last.
+  loop {
+    search = @search(unread)
+    if search.stop.next_key is none and @nodes[search.stop.node].can_wait() {
+      run.pauses.push(Pause { text_size: run.text.size, node: search.stop.node })
+    }
+
+    first_key = unread.last() else return run
+    if watch.note(search) is some(cycle) {
+      fail Endless { typed: keys, cycle: cycle.map(node => (@nodes[node].keys, @rule_at(node))) }
+    }
+
+    if search.longest is some(matched) {
+      rule = @rule_at(matched)
+      run.text.extend(rule.text)
+      unread.truncate(unread.size - @nodes[matched].keys.size)
+      unread.extend(rule.kept.reversed())
+    } else {
+      run.text.push(first_key)
+      unread.truncate(unread.size - 1)
+    }
+  }
+}
+
+fn Trie.rule_at(self, node: Size) -> read Rule {
+  @nodes[node].rule else panic("only a node that has a rule is a match")
+}
+
+// All that a search saw: the node that it reached, and the key that led no further, if any was
+// left.
+data Stop { node: Size, next_key: Char? }
+
+data Search {
+  stop: Stop,
+  longest: Size?,  // The node of the longest rule that matches.
+  unseen: Int,     // How much of the input it didn't look at. The end of the input counts as one.
+}
+
+fn Trie.search(self, unread: [Char]) -> Search {
+  var node: Size = root, longest: Size? = none
+  for at, key in reverse unread {
+    node = @nodes[node].children.get(key)
+      else return Search { stop: Stop { node, next_key: key }, longest, unseen: at + 1 }
+    if @nodes[node].rule is not none { longest = node }
+  }
+
+  Search { stop: Stop { node, next_key: none }, longest, unseen: 0 }
+}
+
+// Tells exactly whether a run is endless, even one whose unread keys grow and so never repeat.
+//
+// If a search sees just what an earlier one saw, and none between them looked at the input that the
+// earlier one left unseen, then all that happened between them will happen again, forever. And
+// every endless run comes to such a pair: `unseen` can't fall forever, and there are only so many
+// stops.
+type LoopWatch {
+  matches: List<Size> = [],  // The node of each rule that has been applied.
+  open: List<Search> = [],  // The searches whose unseen input is still unseen, oldest first.
+  open_since: Map<Stop, Size> = Map(),  // Where each of those is in `matches`.
+}
+
+// Records a search. If the run is endless, returns the nodes of the rules that repeat. A search
+// that finds no match has to be recorded too, since it may have looked further ahead than the
+// others.
+fn LoopWatch.note(edit self, search: Search) -> List<Size>? {
+  while @open.last() is some(earlier) and earlier.unseen > search.unseen {
+    _ = @open_since.swap_remove(earlier.stop)
+    _ = @open.pop()
+  }
+
+  if @open_since.get(search.stop) is some(since) { return Set.of(@matches[since..]).keys() }
+  @open_since[search.stop] = @matches.size
+  @open.push(search)
+  if search.longest is some(matched) { @matches.push(matched) }
+  none
+}
