@@ -1,0 +1,51 @@
+// Turns rules into a state table.
+import ./matcher { Run, Trie }
+import ./rules { Rules }
+import ./states { Move, State, Table }
+
+// Fails with `matcher.Endless` if some typing would feed keys back forever.
+pub fn compile(rules: Rules) -> Table {
+  Table.from_states(plain_states(Trie.new(rules))) else panic("each move leads to a state")
+}
+
+// Makes a state for each node at which typing can wait. These states commit a rule's text only once
+// that rule has won.
+//
+// Running the keys of every node finds every loop. Any typing is a series of steps from one node to
+// the next, and each step is part of one of these runs.
+fn plain_states(trie: Trie) -> List<State> {
+  runs = trie.nodes.map(node => trie.run(node.keys))
+  var state_of = Map<Size, Size>()
+  for index, node in trie.nodes {
+    if node.can_wait() { state_of[index] = state_of.size }
+  }
+
+  // What happens when typing reaches each node, up to the moment when it waits for another key.
+  arrivals = runs.map(run => {
+    pause = run.pauses[0]
+    Move { text: run.text[..pause.text_size], next: state_of[pause.node] }
+  })
+
+  state_of.keys().map(index => State {
+    pending: trie.nodes[index].keys,
+    fallback: runs[index].text,
+    moves: moves_of(runs[index], trie, arrivals),
+  })
+}
+
+// As a state's pending keys fall back, they pause at other nodes. The next key is taken by the
+// first of those that it can extend.
+fn moves_of(run: Run, trie: Trie, arrivals: [Move]) -> Map<Char, Move> {
+  var moves = Map<Char, Move>()
+  for index, pause in run.pauses {
+    // `Table.press` tries the start state by itself, so no other state repeats its moves.
+    if index > 0 and trie.nodes[pause.node].keys.is_empty() { break }
+    for key, child in trie.nodes[pause.node].children {
+      if moves.has(key) { continue }
+      arrival = arrivals[child]
+      moves[key] = Move { text: run.text[..pause.text_size] + arrival.text, next: arrival.next }
+    }
+  }
+
+  moves
+}
