@@ -1,11 +1,13 @@
 // Turns rules into a state table.
+import ./early
 import ./matcher { Run, Trie }
 import ./rules { Rules }
 import ./states { Move, State, Table }
 
 // Fails with `matcher.Endless` if some typing would feed keys back forever.
 pub fn compile(rules: Rules) -> Table {
-  Table.from_states(plain_states(Trie.new(rules))) else panic("each move leads to a state")
+  plain = plain_states(Trie.new(rules))
+  Table.from_states(early.release(plain)) else panic("each move leads to a state")
 }
 
 // Makes a state for each node at which typing can wait. These states commit a rule's text only once

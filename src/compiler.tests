@@ -71,3 +71,52 @@ test "the table and the model agree on every short typing, and on what's endless
     }
   }
 }
+
+// The committed text after the keys, a bar, and the pending text.
+fn screen(source: Str, keys: Str) -> Text {
+  compiled_table = compile(rules_of(source))
+  fed = compiled_table.feed(keys.char_list())
+  "{Text.from_chars(fed.text)}|{Text.from_chars(compiled_table.states[fed.next].fallback)}"
+}
+
+test screen {
+  // It waits while something could still change, and no longer.
+  "n -> ん; na -> な", "n"                          => "|ん"
+  "n -> ん; na -> な", "na"                         => "な|"
+  "ka -> か", "k"                                   => "|k"
+
+  // Every rule that could still win begins the same way.
+  "ka -> か; kan -> かん", "ka"                     => "か|"
+  "ka -> か; kan -> かん", "kan"                    => "かん|"
+  "ka -> か; kan -> かん", "kak"                    => "か|k"
+  "a -> xy; ab -> xz", "a"                          => "x|y"
+
+  // The rule's text begins with the keys that would be committed if it didn't match.
+  "Muel -> Mül", "Mu"                               => "M|u"
+
+  // It's only certain because of what the kept key will become.
+  `a -> X; ab -> "" keep c; c -> XY; cd -> XZ`, "a" => "X|"
+  `a -> X; ab -> "" keep c; c -> XY; cd -> Z`, "a"  => "|X"
+
+  // After the a, the b's own rule for c can't apply, so its text doesn't count against the Y.
+  "a -> X keep b; ac -> XYZ; b -> Y; bc -> W", "a"  => "XY|"
+
+  // Any number of keys may come before the text does.
+  `a -> X; aa -> "" keep a`, "aaa"                  => "X|"
+}
+
+test "what's committed is exactly what the model finds to be certain" (seed: u64) {
+  var rng = random.new(seed)
+  near_futures = model.typings(3)
+  for _ in 0..10 {
+    model_rules = model.random_rules(edit rng)
+    compiled_table = compiled(model_rules) catch _ { continue }
+    for keys in model.typings(3) {
+      committed = Text.from_chars(compiled_table.feed(keys.char_list()).text)
+
+      // It's rare that only a longer future changes the text, and those are slow to try.
+      expect committed == model.certain_text(model_rules, keys, near_futures)
+        or committed == model.certain_text(model_rules, keys, model.typings(7))
+    }
+  }
+}

@@ -60,3 +60,15 @@ fn random_word(edit rng: random.Rng, letters: Str, min_size: Int, max_size: Int)
 pub fn source(rules: [ModelRule]) -> Text {
   rules.map(rule => "{rule.keys} -> \"{rule.text}\" keep \"{rule.kept}\"").join("\n")
 }
+
+// What the final text is sure to begin with after `keys`, whichever of `futures` is typed next.
+pub fn certain_text(rules: [ModelRule], keys: Str, futures: [Text]) -> Text {
+  var certain = final_text(rules, keys) else panic("the rules have no loop")
+  for future in futures {
+    if certain.is_empty() { break }
+    text = final_text(rules, keys + future) else panic("the rules have no loop")
+    while not text.starts_with(certain) { _ = certain.pop() }
+  }
+
+  certain
+}
