@@ -1,0 +1,34 @@
+import ./compiler
+import ./helpers { rules_of }
+
+const start_json = `{"pending":"","fallback":"","moves":{"n":{"text":"","next":1}}}`
+const n_json = `{"pending":"n","fallback":"ん","moves":{"a":{"text":"な","next":0}}}`
+const table_json = `{"states":[` + start_json + "," + n_json + "]}\n"
+
+test "the saved form doesn't depend on the order of the rules" {
+  source = each("n -> ん; na -> な", "na -> な; n -> ん")
+  expect encode(compiler.compile(rules_of(source))) == table_json
+}
+
+test "a table reads back, whatever its characters" (key: Char, text: List<Char>, keys: List<Char>) {
+  original = Table.from_states([
+    State { pending: [], fallback: [], moves: Map.of_pairs([(key, Move { text, next: 1 })]) },
+    State { pending: keys, fallback: text, moves: Map() },
+  ]) else panic("the table is well formed")
+  expect decode(encode(original)).states == original.states
+}
+
+test "a damaged table is refused" {
+  expect decode(table_json) succeeds
+  (part, damaged) = each(
+    (`"next":1`, `"next":2`),
+    (`"next":1`, `"next":-1`),
+    (`"a":`, `"ab":`),
+    (`"a":`, `"":`),
+    (`"fallback":""`, `"fallback":"x"`),
+    (`"moves":{"a"`, `"moves":{"a":{"text":"","next":0},"a"`),
+    (`"fallback":"ん",`, ""),
+    ("]}", ""),
+  )
+  expect decode(table_json.replace(part, damaged)) fails NotATable { .. }
+}
