@@ -1,0 +1,79 @@
+// These tests run the real main on a simulated machine.
+import server/scenarios { CommandResult, check_all_or_nothing, read_file, run_command, write_file }
+
+const office_rules = "n -> ん\nna -> な\nta -> た\ntt -> っ keep t\n"
+
+fn with_tool(scene: fn()) {
+  scenarios.run(
+    main,
+    autostart: false,
+    files: [("office", office_rules), ("mine", "na -> ナ\n")],
+    scene,
+  )
+}
+
+test "compile prints the table, or saves it" with scenarios {
+  with_tool(() => {
+    printed = run_command("compile office")
+    expect printed.exit_code == 0 and printed.stdout.contains(`"pending":"n","fallback":"ん"`)
+    expect run_command("compile office -o table") == CommandResult {}
+    expect read_file("table") == printed.stdout
+  })
+}
+
+test "the last file's rule wins" with scenarios {
+  with_tool(() => {
+    office_table = run_command("compile office").stdout
+    expect run_command("compile office mine").stdout == office_table.replace("な", "ナ")
+    expect run_command("compile mine office").stdout == office_table
+  })
+}
+
+test "the mistakes in every file are reported" with scenarios {
+  with_tool(() => {
+    write_file("first", "a -> 1\na -> 2\n")
+    write_file("second", "b 2\n")
+    expect run_command("compile first second") == CommandResult {
+      exit_code: 1,
+      stderr: "keytable: first:2: these keys already have a rule, on line 1\n"
+        + "keytable: second:1: expected `KEYS -> TEXT`, or `KEYS -> TEXT keep KEYS`\n",
+    }
+  })
+}
+
+test "a loop through two layers is rejected, and the old table is left alone" with scenarios {
+  with_tool(() => {
+    write_file("mine", "t -> \"\" keep tt\n")
+    write_file("table", "old")
+    expect run_command("compile office mine -o table") == CommandResult {
+      exit_code: 1,
+      stderr: "keytable: typing t would feed keys back forever, through these rules:\n"
+        + "keytable: mine:1: t -> \"\" keep tt\n"
+        + "keytable: office:4: tt -> っ keep t\n",
+    }
+
+    expect read_file("table") == "old"
+  })
+}
+
+test "files that can't be used" with scenarios {
+  with_tool(() => {
+    expect run_command("compile").exit_code == 2
+    expect run_command("compile office lost")
+      == CommandResult { exit_code: 2, stderr: "keytable: \"lost\": no such file or folder\n" }
+    expect run_command("compile office -o lost/table").exit_code == 3
+    expect run_command("compile office mine -o ./mine") == CommandResult {
+      exit_code: 2,
+      stderr: "keytable: --out would overwrite the rules in mine\n",
+    }
+
+    expect read_file("mine") == "na -> ナ\n"
+  })
+}
+
+test "whatever fails, the saved table is the old one or the new one" with scenarios {
+  with_tool(() => {
+    expect run_command("compile office -o table") == CommandResult {}
+    check_all_or_nothing("compile office mine -o table")
+  })
+}
