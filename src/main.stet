@@ -4,6 +4,7 @@ import io
 import system
 import ./compiler
 import ./matcher
+import ./replay
 import ./rules { Rules }
 import ./states { Table }
 import ./table_file
@@ -13,12 +14,19 @@ import ./words
 data Options { command: Command }
 
 type Command =
-  | compile(rules: RuleFiles, CompileOptions)  // build a table; later files replace earlier rules
+  // build a table; a later file's rule replaces an earlier one for the same keys
+  | compile(rules: RuleFiles, CompileOptions)
+  // type each sample, or else each line of standard input, and show the text after every key
+  | replay(table: cli.File, samples: List<Text>, ReplayOptions)
 
 type RuleFiles = List<cli.File> where it.size > 0
 
 data CompileOptions {
   out: cli.File?,  // save the table here, in place of printing it
+}
+
+data ReplayOptions {
+  final: Bool,  // print only each sample's final text
 }
 
 Options is cli.Cli { command as "COMMAND" }
@@ -75,9 +83,40 @@ fn run_compile(files: [cli.File], out: Path?) {
   save_table(state_table, out)
 }
 
+fn read_table(file: cli.File) -> Table {
+  table_file.decode(read_bytes(file)) catch table_file.NotATable(error) {
+    fail Failure.bad_input("{file.text()} isn't a compiled table: {error.reason}")
+  }
+}
+
+// The samples are the arguments or, if there are none, the lines of standard input.
+fn each_sample(arguments: [Text], visit: fn([u8]) fails Failure) {
+  if arguments.is_empty() {
+    io.each_stdin_line(visit) catch io.Error(error) { fail Failure.bad_input("{error}") }
+  } else {
+    for argument in arguments { visit(system.raw_name_bytes(argument)) }
+  }
+}
+
+fn run_replay(state_table: Table, samples: [Text], options: ReplayOptions) {
+  var number = 0
+  each_sample(samples, sample => {
+    number += 1
+    text = sample.utf8() else fail Failure.bad_input("sample {number} isn't UTF-8")
+    keys = text.char_list()
+    if options.final {
+      Console.print(Text.from_chars(state_table.final_text(keys)))
+    } else {
+      if number > 1 { Console.print("") }
+      replay.write(state_table, keys, line => Console.print(line))
+    }
+  })
+}
+
 fn run(command: Command) {
   match command {
     :compile(files, options) => run_compile(files, options.out?.path())
+    :replay(file, samples, options) => run_replay(read_table(file), samples, options)
   }
 }
 

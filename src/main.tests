@@ -77,3 +77,43 @@ test "whatever fails, the saved table is the old one or the new one" with scenar
     check_all_or_nothing("compile office mine -o table")
   })
 }
+
+fn with_table(scene: fn()) {
+  with_tool(() => {
+    expect run_command("compile office mine -o table") == CommandResult {}
+    scene()
+  })
+}
+
+test "replay types each argument or line afresh" with scenarios {
+  expected = """
+    key    committed  pending  pending keys
+    n                 ん       n
+    (end)  ん
+
+    key    committed  pending  pending keys
+    a      a
+    (end)  a
+
+    """
+  with_table(() => {
+    expect run_command("replay table n a") == CommandResult { stdout: expected }
+    expect run_command("replay table", input: "n\r\na") == CommandResult { stdout: expected }
+  })
+}
+
+test "replay --final prints one line for each sample" with scenarios {
+  with_table(() => {
+    expect run_command("replay table --final", input: "natta n\n\nt\n")
+      == CommandResult { stdout: "ナった ん\n\nt\n" }
+    expect run_command("replay table --final -- -na") == CommandResult { stdout: "-ナ\n" }
+  })
+}
+
+test "replay refuses a file that isn't a table" with scenarios {
+  with_tool(() => {
+    result = run_command("replay office na")
+    expect result.exit_code == 2 and result.stdout == ""
+    expect result.stderr.starts_with("keytable: office isn't a compiled table: ")
+  })
+}

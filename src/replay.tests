@@ -1,0 +1,40 @@
+import ./compiler
+import ./helpers { rules_of }
+
+fn replayed(source: Str, keys: Str) -> Text {
+  var lines = List<Text>()
+  write(compiler.compile(rules_of(source)), keys.char_list(), line => lines.push(line))
+  lines.join("\n")
+}
+
+expect replayed("ki -> き; tt -> っ keep t; te -> て; n -> ん; nya -> にゃ", "kitteny") == """
+  key    committed  pending  pending keys
+  k                 k        k
+  i      き
+  t      き         t        t
+  t      きっ       t        t
+  e      きって
+  n      きって     ん       n
+  y      きって     んy      ny
+  (end)  きってんy
+  """
+
+// Keys can still be pending when all their text is committed.
+expect replayed("ka -> か; kan -> かん", "kan") == """
+  key    committed  pending  pending keys
+  k                 k        k
+  a      か                  ka
+  n      かん
+  (end)  かん
+  """
+
+// Spaces and control characters are made visible.
+expect replayed("", "a \u{1b}") == """
+  key       committed   pending  pending keys
+  a         a
+  " "       "a "
+  "\\u001b"  "a \\u001b"
+  (end)     "a \\u001b"
+  """
+
+expect replayed("a -> b", "") == "key    committed  pending  pending keys\n(end)"
