@@ -3,6 +3,7 @@ import cli
 import io
 import system
 import ./compiler
+import ./listing
 import ./matcher
 import ./replay
 import ./rules { Rules }
@@ -16,6 +17,8 @@ data Options { command: Command }
 type Command =
   // build a table; a later file's rule replaces an earlier one for the same keys
   | compile(rules: RuleFiles, CompileOptions)
+  // list a table's states, with their pending keys, moves and fallbacks
+  | show(table: cli.File)
   // type each sample, or else each line of standard input, and show the text after every key
   | replay(table: cli.File, samples: List<Text>, ReplayOptions)
 
@@ -116,6 +119,7 @@ fn run_replay(state_table: Table, samples: [Text], options: ReplayOptions) {
 fn run(command: Command) {
   match command {
     :compile(files, options) => run_compile(files, options.out?.path())
+    :show(file) => Console.print(listing.text(read_table(file)).trim_end())
     :replay(file, samples, options) => run_replay(read_table(file), samples, options)
   }
 }

@@ -110,9 +110,28 @@ test "replay --final prints one line for each sample" with scenarios {
   })
 }
 
-test "replay refuses a file that isn't a table" with scenarios {
+test "show lists each state's moves and fallback" with scenarios {
+  expected = """
+    state  pending keys  key           commits    next
+    0      ""            n             ""         1
+    0      ""            t             ""         2
+    0      ""            (other)       (the key)  0
+    1      n             a             ナ         0
+    1      n             (other, end)  ん         retry in 0
+    2      t             a             た         0
+    2      t             t             っ         2
+    2      t             (other, end)  t          retry in 0
+
+    """
+  with_table(() => {
+    expect run_command("show table") == CommandResult { stdout: expected }
+  })
+}
+
+test "a file that isn't a table is refused" with scenarios {
+  command = each("replay office na", "show office")
   with_tool(() => {
-    result = run_command("replay office na")
+    result = run_command(command)
     expect result.exit_code == 2 and result.stdout == ""
     expect result.stderr.starts_with("keytable: office isn't a compiled table: ")
   })
