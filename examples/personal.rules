@@ -1,0 +1,5 @@
+# One typist's rules, to be laid over kana.rules.
+
+, -> ，  # This replaces the shared rule, which gives 、
+tokyo -> 東京
+tokyoto -> 東京都
