@@ -31,6 +31,7 @@ pub fn Table.from_states(take states: List<State>) -> Table? {
 pub fn Table.press(self, state: Size, key: Char) -> Move {
   require state < @states.size
   claim result.next < @states.size
+  claim result.text == @step_text(state, key) and result.next == @step_next(state, key)
 
   if @states[state].moves.get(key) is some(move) { return move }
   afresh = @states[start].moves.get(key) else Move { text: [key], next: start }
@@ -39,10 +40,12 @@ pub fn Table.press(self, state: Size, key: Char) -> Move {
 
 // Presses the keys in turn, from the start. Returns all that they commit, and where they lead.
 pub fn Table.feed(self, keys: [Char]) -> Move {
-  claim result.next < @states.size
+  claim result.text == @committed(keys) and result.next == @reached(keys)
 
   var total = Move { text: [], next: start }
-  for key in keys {
+  for at, key in keys {
+    invariant total.text == @committed(keys[..at]) and total.next == @reached(keys[..at])
+
     move = @press(total.next, key)
     total.text.extend(move.text)
     total.next = move.next
@@ -53,6 +56,56 @@ pub fn Table.feed(self, keys: [Char]) -> Move {
 
 // The text that results from typing the keys and then ending the input.
 pub fn Table.final_text(self, keys: [Char]) -> List<Char> {
+  claim result == @text_of(keys)
+
   fed = @feed(keys)
   fed.text + @states[fed.next].fallback
+}
+
+// The same in the terms that claims use, for typing of any length.
+
+pub spec fn Table.move_for(self, state: Int, key: Char) -> Move? {
+  (try @states.get(state)).moves.get(key)
+}
+
+pub spec fn Table.fallback_of(self, state: Int) -> [Char] {
+  if 0 <= state < @states.size { @states[state].fallback } else { [] }
+}
+
+pub spec fn Table.step_text(self, state: Int, key: Char) -> [Char] {
+  if @move_for(state, key) is some(move) { return move.text }
+  @fallback_of(state) + if @move_for(start, key) is some(move) { move.text } else { [key] }
+}
+
+pub spec fn Table.step_next(self, state: Int, key: Char) -> Int {
+  claim 0 <= result < @states.size
+
+  if @move_for(state, key) is some(move) { return move.next }
+  if @move_for(start, key) is some(move) { move.next } else { start }
+}
+
+pub spec fn Table.reached(self, keys: [Char]) -> Int {
+  claim 0 <= result < @states.size
+
+  key = keys.last() else return start
+  @step_next(@reached(keys[..keys.size - 1]), key)
+}
+
+pub spec fn Table.committed(self, keys: [Char]) -> [Char] {
+  key = keys.last() else return []
+  earlier = keys[..keys.size - 1]
+  @committed(earlier) + @step_text(@reached(earlier), key)
+}
+
+pub spec fn Table.text_of(self, keys: [Char]) -> [Char] {
+  @committed(keys) + @fallback_of(@reached(keys))
+}
+
+pub proof fn committed_text_stays(state_table: Table, keys: [Char], more: [Char]) {
+  claim state_table.committed(keys).is_prefix_of(state_table.committed(keys + more))
+  claim state_table.committed(keys).is_prefix_of(state_table.text_of(keys + more))
+
+  if more.size > 0 {
+    committed_text_stays(state_table, keys, more[..more.size - 1])
+  }
 }
