@@ -1,4 +1,5 @@
 // Turns rules into a state table.
+import ./audit
 import ./early
 import ./matcher { Run, Trie }
 import ./rules { Rules }
@@ -6,8 +7,14 @@ import ./states { Move, State, Table }
 
 // Fails with `matcher.Endless` if some typing would feed keys back forever.
 pub fn compile(rules: Rules) -> Table {
+  claim if succeeds {
+    every keys: List<Char> { audit.obeys(result, rules, keys) }
+  }
+
   plain = plain_states(Trie.new(rules))
-  Table.from_states(early.release(plain)) else panic("each move leads to a state")
+  state_table = Table.from_states(early.release(plain)) else panic("each move leads to a state")
+  if not audit.passes(state_table, rules) { panic("the table doesn't do what its rules say") }
+  state_table
 }
 
 // Makes a state for each node at which typing can wait. These states commit a rule's text only once

@@ -1,0 +1,145 @@
+// Checks a finished table against its rules, using nothing from the compiler. It tries a finite set
+// of typings, and a proof shows that a table that passes is right for every typing.
+import ./rules { Rules }
+import ./states { Table, start }
+
+part proofs/audit
+
+// Whether the table's final text for these keys is what the rules say. If a rule matches at the
+// front, that's the text of the longest, and then whatever its kept keys and the rest make. If none
+// does, it's the first key, and then whatever the rest make.
+pub spec fn obeys(state_table: Table, rules: Rules, keys: [Char]) -> Bool {
+  if keys.is_empty() { return state_table.text_of(keys).is_empty() }
+  state_table.text_of(keys) == first_text(rules, keys) + state_table.text_of(left_over(rules, keys))
+}
+
+// How many keys the longest rule at the front matches, or 0 if there's none.
+pub spec fn longest(rules: Rules, keys: [Char]) -> Int {
+  claim 0 <= result <= keys.size
+  claim result == 0 or rules.has(keys[..result])
+  claim every size in result + 1..=keys.size { not rules.has(keys[..size]) }
+
+  if keys.is_empty() or rules.has(keys) { keys.size } else { longest(rules, keys[..keys.size - 1]) }
+}
+
+pub spec fn first_text(rules: Rules, keys: [Char]) -> [Char] {
+  size = longest(rules, keys)
+  if size > 0 { rules[keys[..size]].text } else { keys[..min(1, keys.size)] }
+}
+
+pub spec fn left_over(rules: Rules, keys: [Char]) -> [Char] {
+  size = longest(rules, keys)
+  if size > 0 { rules[keys[..size]].kept + keys[size..] } else { keys[min(1, keys.size)..] }
+}
+
+// Keys that are the beginning of a longer rule, and so may have to wait.
+type Partials = Set<List<Char>>
+
+pub fn passes(state_table: Table, rules: Rules) -> Bool {
+  claim if result {
+    every keys: List<Char> { obeys(state_table, rules, keys) }
+  }
+
+  partials = partial_matches(rules)
+  for keys, _ in rules {
+    invariant every done, _ in rules {
+      _rest.has(done) or partials.has(done) or settles(state_table, rules, done)
+    }
+
+    if not partials.has(keys) and not is_settled(state_table, rules, keys) { return false }
+  }
+
+  for keys in partials {
+    invariant every done in partials {
+      _rest.has(done) or waits_well(state_table, rules, partials, done)
+    }
+
+    if not can_wait(state_table, rules, partials, keys) { return false }
+  }
+
+  prove every keys: List<Char> { obeys(state_table, rules, keys) } by {
+    audit_suffices(state_table, rules, partials, keys)
+  }
+
+  true
+}
+
+fn partial_matches(rules: Rules) -> Partials {
+  claim covers(result, rules)
+
+  var partials: Partials = Set()
+  partials.add([])
+  for keys, _ in rules {
+    invariant partials.has([])
+    invariant every done, _ in rules { _rest.has(done) or has_beginnings(partials, done) }
+
+    add_beginnings(edit partials, keys)
+  }
+
+  partials
+}
+
+fn add_beginnings(edit partials: Partials, keys: [Char]) {
+  claim has_beginnings(partials, keys)
+  claim every earlier in old partials { partials.has(earlier) }
+
+  for size in 0..keys.size {
+    invariant every done in 0..size { partials.has(keys[..done]) }
+
+    partials.add(keys[..size])
+  }
+}
+
+// Returns the text of the first match, and the keys that are left to match after it.
+fn first_match(rules: Rules, keys: [Char]) -> (List<Char>, List<Char>) {
+  claim result.0 == first_text(rules, keys) and result.1 == left_over(rules, keys)
+
+  for size in reverse 1..keys.size + 1 {
+    invariant longest(rules, keys) < size
+
+    if rules.get(copy keys[..size]) is some(rule) { return (rule.text, rule.kept + keys[size..]) }
+  }
+
+  (keys[..min(1, keys.size)], keys[min(1, keys.size)..])
+}
+
+// Whether the table acts on these keys as if their first match were over: it commits that match's
+// text, and otherwise does just what it would for the keys that are left.
+fn is_settled(state_table: Table, rules: Rules, keys: [Char]) -> Bool {
+  claim result == settles(state_table, rules, keys)
+
+  (text, left) = first_match(rules, keys)
+  whole = state_table.feed(keys)
+  rest = state_table.feed(left)
+  whole.next == rest.next and whole.text == text + rest.text
+}
+
+// Whether the table is right if the input ends after this partial match, or a key cuts it short.
+fn can_wait(state_table: Table, rules: Rules, partials: Partials, keys: [Char]) -> Bool {
+  claim if result { waits_well(state_table, rules, partials, keys) }
+
+  (text, left) = first_match(rules, keys)
+  if state_table.final_text(keys) != text + state_table.final_text(left) { return false }
+
+  // A key that has a move in neither of these states commits the same text as the end of the input.
+  own = state_table.feed(keys).next
+  other = state_table.feed(left).next
+  are_moves_settled(state_table, rules, partials, keys, own)
+    and (other == start or are_moves_settled(state_table, rules, partials, keys, other))
+}
+
+// Tries following `keys` with each key that has a move in `state`.
+fn are_moves_settled(
+  state_table: Table,
+  rules: Rules,
+  partials: Partials,
+  keys: [Char],
+  state: Size,
+) -> Bool {
+  claim if result { moves_settle(state_table, rules, partials, keys, state) }
+
+  state_table.states[state].moves.all((key, _) => {
+    longer = keys + [key]
+    partials.has(longer) or is_settled(state_table, rules, longer)
+  })
+}

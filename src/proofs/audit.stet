@@ -1,0 +1,108 @@
+// Why the typings that the audit tries stand for all others.
+part of audit
+
+spec fn has_beginnings(partials: Partials, keys: [Char]) -> Bool {
+  every size in 0..keys.size { partials.has(keys[..size]) }
+}
+
+spec fn covers(partials: Partials, rules: Rules) -> Bool {
+  partials.has([]) and every keys, _ in rules { has_beginnings(partials, keys) }
+}
+
+spec fn settles(state_table: Table, rules: Rules, keys: [Char]) -> Bool {
+  left = left_over(rules, keys)
+  state_table.reached(keys) == state_table.reached(left)
+    and state_table.committed(keys) == first_text(rules, keys) + state_table.committed(left)
+}
+
+spec fn moves_settle(
+  state_table: Table,
+  rules: Rules,
+  partials: Partials,
+  keys: [Char],
+  state: Int,
+) -> Bool {
+  0 <= state < state_table.states.size and every key, _ in state_table.states[state].moves {
+    partials.has(keys + [key]) or settles(state_table, rules, keys + [key])
+  }
+}
+
+spec fn waits_well(state_table: Table, rules: Rules, partials: Partials, keys: [Char]) -> Bool {
+  other = state_table.reached(left_over(rules, keys))
+  obeys(state_table, rules, keys)
+    and moves_settle(state_table, rules, partials, keys, state_table.reached(keys))
+    and (other == start or moves_settle(state_table, rules, partials, keys, other))
+}
+
+// A key that doesn't complete a rule leaves the first match as it was.
+proof fn same_match(rules: Rules, keys: [Char], key: Char) {
+  require keys.size > 0, not rules.has(keys + [key])
+  claim first_text(rules, keys + [key]) == first_text(rules, keys)
+  claim left_over(rules, keys + [key]) == left_over(rules, keys) + [key]
+
+  prove (keys + [key])[..keys.size] == keys
+  prove longest(rules, keys + [key]) == longest(rules, keys)
+}
+
+proof fn one_more_key(state_table: Table, keys: [Char], key: Char) {
+  claim state_table.reached(keys + [key]) == state_table.step_next(state_table.reached(keys), key)
+  claim state_table.committed(keys + [key])
+    == state_table.committed(keys) + state_table.step_text(state_table.reached(keys), key)
+}
+
+proof fn stays_settled(state_table: Table, rules: Rules, keys: [Char], key: Char) {
+  require keys.size > 0, not rules.has(keys + [key]), settles(state_table, rules, keys)
+  claim settles(state_table, rules, keys + [key])
+
+  same_match(rules, keys, key)
+  one_more_key(state_table, keys, key)
+  one_more_key(state_table, left_over(rules, keys), key)
+}
+
+// A key that cuts a partial match short was either tried by the audit, or takes the fallback.
+proof fn cut_short(state_table: Table, rules: Rules, partials: Partials, keys: [Char], key: Char) {
+  require waits_well(state_table, rules, partials, keys)
+  require not rules.has(keys + [key]), not partials.has(keys + [key])
+  claim settles(state_table, rules, keys + [key])
+
+  left = left_over(rules, keys)
+  own = state_table.reached(keys)
+  other = state_table.reached(left)
+  if state_table.move_for(own, key) is not none { return }
+  if other != start and state_table.move_for(other, key) is not none { return }
+  one_more_key(state_table, keys, key)
+  if keys.size > 0 {
+    same_match(rules, keys, key)
+    one_more_key(state_table, left, key)
+    afresh = state_table.step_text(start, key)
+    prove state_table.step_text(own, key) == state_table.fallback_of(own) + afresh
+    prove state_table.step_text(other, key) == state_table.fallback_of(other) + afresh
+    prove state_table.committed(keys + [key]) == state_table.text_of(keys) + afresh
+    prove state_table.committed(left + [key]) == state_table.text_of(left) + afresh
+  } else {
+    prove longest(rules, keys + [key]) == 0
+  }
+}
+
+// Every typing is either a partial match, which the audit tried, or has settled its first match.
+proof fn audit_suffices(state_table: Table, rules: Rules, partials: Partials, keys: [Char]) {
+  require covers(partials, rules)
+  require every matched, _ in rules {
+    partials.has(matched) or settles(state_table, rules, matched)
+  }
+
+  require every partial in partials { waits_well(state_table, rules, partials, partial) }
+  claim partials.has(keys) or settles(state_table, rules, keys)
+  claim obeys(state_table, rules, keys)
+
+  key = keys.last() else return
+  earlier = keys[..keys.size - 1]
+  prove keys == earlier + [key]
+  if partials.has(keys) or rules.has(keys) { return }
+  if partials.has(earlier) {
+    cut_short(state_table, rules, partials, earlier, key)
+  } else {
+    audit_suffices(state_table, rules, partials, earlier)
+    stays_settled(state_table, rules, earlier, key)
+  }
+}
