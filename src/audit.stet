@@ -83,11 +83,7 @@ fn add_beginnings(edit partials: Partials, keys: [Char]) {
   claim has_beginnings(partials, keys)
   claim every earlier in old partials { partials.has(earlier) }
 
-  for size in 0..keys.size {
-    invariant every done in 0..size { partials.has(keys[..done]) }
-
-    partials.add(keys[..size])
-  }
+  for size in 0..keys.size { partials.add(keys[..size]) }
 }
 
 // Returns the text of the first match, and the keys that are left to match after it.
@@ -95,8 +91,6 @@ fn first_match(rules: Rules, keys: [Char]) -> (List<Char>, List<Char>) {
   claim result.0 == first_text(rules, keys) and result.1 == left_over(rules, keys)
 
   for size in reverse 1..keys.size + 1 {
-    invariant longest(rules, keys) < size
-
     if rules.get(copy keys[..size]) is some(rule) { return (rule.text, rule.kept + keys[size..]) }
   }
 

@@ -39,9 +39,6 @@ proof fn same_match(rules: Rules, keys: [Char], key: Char) {
   require keys.size > 0, not rules.has(keys + [key])
   claim first_text(rules, keys + [key]) == first_text(rules, keys)
   claim left_over(rules, keys + [key]) == left_over(rules, keys) + [key]
-
-  prove (keys + [key])[..keys.size] == keys
-  prove longest(rules, keys + [key]) == longest(rules, keys)
 }
 
 proof fn one_more_key(state_table: Table, keys: [Char], key: Char) {
@@ -55,8 +52,6 @@ proof fn stays_settled(state_table: Table, rules: Rules, keys: [Char], key: Char
   claim settles(state_table, rules, keys + [key])
 
   same_match(rules, keys, key)
-  one_more_key(state_table, keys, key)
-  one_more_key(state_table, left_over(rules, keys), key)
 }
 
 // A key that cuts a partial match short was either tried by the audit, or takes the fallback.
@@ -75,12 +70,8 @@ proof fn cut_short(state_table: Table, rules: Rules, partials: Partials, keys: [
     same_match(rules, keys, key)
     one_more_key(state_table, left, key)
     afresh = state_table.step_text(start, key)
-    prove state_table.step_text(own, key) == state_table.fallback_of(own) + afresh
-    prove state_table.step_text(other, key) == state_table.fallback_of(other) + afresh
     prove state_table.committed(keys + [key]) == state_table.text_of(keys) + afresh
     prove state_table.committed(left + [key]) == state_table.text_of(left) + afresh
-  } else {
-    prove longest(rules, keys + [key]) == 0
   }
 }
 
@@ -97,7 +88,6 @@ proof fn audit_suffices(state_table: Table, rules: Rules, partials: Partials, ke
 
   key = keys.last() else return
   earlier = keys[..keys.size - 1]
-  prove keys == earlier + [key]
   if partials.has(keys) or rules.has(keys) { return }
   if partials.has(earlier) {
     cut_short(state_table, rules, partials, earlier, key)
