@@ -120,3 +120,16 @@ test "what's committed is exactly what the model finds to be certain" (seed: u64
     }
   }
 }
+
+// These rules only put in capitals the keys that they don't keep, so every key can be accounted
+// for.
+test "no key is lost, repeated or moved, even in a long typing" (seed: u64) {
+  var rng = random.new(seed), keys = ""
+  model_rules = model.random_rules(edit rng).map(rule => {
+    used = 1 + rng.below(rule.keys.size)
+    ModelRule { keys: rule.keys, text: rule.keys[..used].upper_ascii(), kept: rule.keys[used..] }
+  })
+
+  for _ in 0..rng.below(300) { keys.push_char(['a', 'b', 'c', 'ư'][rng.below(4)]) }
+  expect Text.from_chars(compiled(model_rules).final_text(keys.char_list())).lower_ascii() == keys
+}
