@@ -33,7 +33,7 @@ test "a loop is rejected, with keys that set it off" {
     ..,
   }
 
-  // Any key after the a would end this loop, but the end of the input doesn't.
+  // An a or a b would end this loop, but the input may stop before one comes.
   expect compile(rules_of("a -> 1 keep a; aa -> 2; ab -> 3")) fails matcher.Endless { .. }
 }
 
