@@ -14,3 +14,21 @@
 4. Committed text is never taken back, whatever I type next.
 5. A character is committed as soon as nothing that I could type next would change it.
 6. Rules that could feed keys back forever are rejected, and no others are rejected as a loop.
+
+## Other rules that a user would notice
+- A key is one Unicode code point, and so is a character that's committed. Case matters, and nothing
+  is normalized, so `â` and `a` with a combining circumflex are different keys. There's no backspace.
+- A rule's text is never matched again. Only its kept keys are.
+- Two rules for the same keys in one file are a mistake. All the mistakes in all the files are
+  reported, but only the first loop.
+- Loops are looked for after layering, so a personal rule can make one or mend one. A loop counts
+  even if the right next key would avoid it.
+- A personal rule can't delete a shared one. `x -> x` makes a key type itself.
+- Any Unicode white space separates a rule's words, including the full-width space.
+- The same rules give the same table, byte for byte, in whatever order their lines come.
+- A compile that fails leaves the old table alone, and `--out` can't name one of its rule files.
+- Each sample starts afresh. The end of a line of input ends its sample, and isn't a key.
+- `show` and `replay` write keys and text as a rule file would, so spaces and control characters can
+  be seen. `replay --final` prints the text as it is.
+- There's no limit on size. A table holds its text in full, so rules that are written to double
+  their kept keys dozens of times over can use up the memory.
