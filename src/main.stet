@@ -6,7 +6,7 @@ import ./compiler
 import ./listing
 import ./matcher
 import ./replay
-import ./rules { Rules }
+import ./rules { Layer, Rules }
 import ./states { Table }
 import ./table_file
 import ./words
@@ -42,16 +42,26 @@ fn read_bytes(file: cli.File) -> List<u8> {
   io.reader(file.path()).read_all() catch error { fail Failure.bad_input("{error}") }
 }
 
+fn read_layer(file: cli.File) -> Layer { rules.parse(file.text(), read_bytes(file)) }
+
 fn read_layers(files: [cli.File]) -> Rules {
-  var layered: Rules = Map(), mistakes = List<Text>()
-  for file in files {
-    layer = rules.parse(file.text(), read_bytes(file))
-    for mistake in layer.mistakes { mistakes.push("{mistake.place}: {mistake.message}") }
-    layered = rules.overlay(layered, layer.rules)
+  // Every file is read once, and they're layered in the order that they were named.
+  claim before read_layer(file) { files.get(read_layer.calls.size) == file }
+  claim before rules.combine(layers) {
+    reads = read_layer.calls
+    layers.size == files.size and every at, layer in layers { reads.get(at)?.result == layer }
   }
 
-  if not mistakes.is_empty() { fail Failure.rejected(mistakes) }
-  layered
+  claim if succeeds {
+    last rules.combine returned layered and layered.mistakes.is_empty() and result == layered.rules
+  }
+
+  layered = rules.combine(files.map(file => read_layer(file)))
+  if not layered.mistakes.is_empty() {
+    fail Failure.rejected(layered.mistakes.map(mistake => "{mistake.place}: {mistake.message}"))
+  }
+
+  layered.rules
 }
 
 fn describe_loop(endless: matcher.Endless) -> List<Text> {
@@ -66,6 +76,15 @@ fn save_table(state_table: Table, out: Path?) {
 }
 
 fn run_compile(files: [cli.File], out: Path?) {
+  // The only table that's saved is the one that these files compiled to.
+  claim before read_layers(named) { named == files }
+  claim before compiler.compile(given) { last read_layers returned layered and given == layered }
+  claim before save_table(saved, _) {
+    last compiler.compile returned compiled and identical(saved, compiled)
+  }
+
+  claim never uses files except [files.read, save_table]
+
   layered = read_layers(files)
   if out is some(path) {
     for file in files {

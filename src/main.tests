@@ -29,6 +29,35 @@ test "the last file's rule wins" with scenarios {
   })
 }
 
+test "among three files in any order, each rule comes from the last that has one" with scenarios {
+  (order, expected) = each(
+    ("one two three", "3 2 3 3 1 2 3"),
+    ("one three two", "2 2 3 2 1 2 3"),
+    ("two one three", "3 1 3 3 1 2 3"),
+    ("two three one", "1 1 1 3 1 2 3"),
+    ("three one two", "2 2 1 2 1 2 3"),
+    ("three two one", "1 1 1 2 1 2 3"),
+    ("one two three one", "1 1 1 3 1 2 3"),
+  )
+  with_tool(() => {
+    write_file("one", "a -> 1\nb -> 1\nc -> 1\ne -> 1\n")
+    write_file("two", "a -> 2\nb -> 2\nd -> 2\nf -> 2\n")
+    write_file("three", "a -> 3\nc -> 3\nd -> 3\ng -> 3\n")
+    expect run_command("compile {order} -o table") == CommandResult {}
+    expect run_command("replay table --final", input: "a b c d e f g").stdout == "{expected}\n"
+  })
+}
+
+test "a mistake is reported even if a later file replaces that rule" with scenarios {
+  with_tool(() => {
+    write_file("first", "na -> 1\nna -> 2\n")
+    expect run_command("compile first office mine") == CommandResult {
+      exit_code: 1,
+      stderr: "keytable: first:2: these keys already have a rule, on line 1\n",
+    }
+  })
+}
+
 test "the mistakes in every file are reported" with scenarios {
   with_tool(() => {
     write_file("first", "a -> 1\na -> 2\n")

@@ -75,6 +75,34 @@ pub fn overlay(take shared_rules: Rules, personal_rules: Rules) -> Rules {
   shared_rules
 }
 
+// Lays each file's rules over those of the files before it, and gathers all their mistakes.
+pub fn combine(take layers: List<Layer>) -> Layer {
+  // The last file that has a rule for some keys decides them.
+  claim every keys: Keys {
+    every at, layer in old layers {
+      is_replaced = (old layers)[at + 1..].any(later => later.rules.has(keys))
+      if layer.rules.has(keys) and not is_replaced {
+        result.rules.get(keys) == layer.rules.get(keys)
+      }
+    }
+  }
+
+  // No keys lose their rule, and none gain one from nowhere.
+  claim every keys: Keys {
+    result.rules.has(keys) == (old layers).any(layer => layer.rules.has(keys))
+  }
+
+  claim result.mistakes == (old layers).flat_map(layer => layer.mistakes)
+
+  var combined = Layer { rules: Map(), mistakes: [] }
+  for at, layer in take layers {
+    combined.rules = overlay(take combined.rules, layer.rules)
+    combined.mistakes.extend(layer.mistakes)
+  }
+
+  combined
+}
+
 // Writes a rule as a line of a rule file.
 pub fn spell(keys: [Char], rule: Rule) -> Text {
   line = "{words.spell(keys)} -> {words.spell(rule.text)}"
