@@ -3,7 +3,7 @@ import ./audit
 import ./early
 import ./matcher { Run, Trie }
 import ./rules { Rules }
-import ./states { Move, State, Table }
+import ./states { Chars, Move, State, Table }
 
 // Fails with `matcher.Endless` if some typing would feed keys back forever.
 pub fn compile(rules: Rules) -> Table {
@@ -11,9 +11,18 @@ pub fn compile(rules: Rules) -> Table {
     every keys: List<Char> { audit.obeys(result, rules, keys) }
   }
 
+  // After any typing, the committed text is exactly what no later key could change.
+  claim if succeeds {
+    every keys: Chars { result.commits_what_is_certain(keys.chars) }
+  }
+
   plain = plain_states(Trie.new(rules))
   state_table = Table.from_states(early.release(plain)) else panic("each move leads to a state")
   if not audit.passes(state_table, rules) { panic("the table doesn't do what its rules say") }
+  prove every keys: Chars { state_table.commits_what_is_certain(keys.chars) } by {
+    early.releases_all_that_is_certain(state_table, keys.chars)
+  }
+
   state_table
 }
 

@@ -103,6 +103,13 @@ test screen {
 
   // Any number of keys may come before the text does.
   `a -> X; aa -> "" keep a`, "aaa"                  => "X|"
+
+  // What's certain can depend on a key that's far ahead.
+  "a -> XYZ; abcdefgh -> XYW; ab -> XY", "a"        => "XY|Z"
+  "a -> XYZ; abcdefgh -> XW; ab -> XY", "a"         => "X|YZ"
+
+  // That key may come after a move back to an earlier state, which takes another round to find.
+  `c -> X; cz -> "" keep b; b -> X; bz -> "" keep a; a -> X; az -> Y`, "c" => "|X"
 }
 
 test "what's committed is exactly what the model finds to be certain" (seed: u64) {

@@ -101,6 +101,22 @@ pub spec fn Table.text_of(self, keys: [Char]) -> [Char] {
   @committed(keys) + @fallback_of(@reached(keys))
 }
 
+// Keys or text of any length. A claim about every `List<Char>` stops at the size that code can
+// hold.
+pub spec data Chars { chars: List<Char> }
+
+// Whether the final text will begin with `text`, whatever is typed after `keys`.
+pub spec fn Table.is_certain(self, keys: [Char], text: [Char]) -> Bool {
+  every more: Chars { text.is_prefix_of(@text_of(keys + more.chars)) }
+}
+
+// Whether what's committed after these keys is all that's certain, and nothing else.
+pub spec fn Table.commits_what_is_certain(self, keys: [Char]) -> Bool {
+  every text: Chars {
+    text.chars.is_prefix_of(@committed(keys)) == @is_certain(keys, text.chars)
+  }
+}
+
 pub proof fn committed_text_stays(state_table: Table, keys: [Char], more: [Char]) {
   claim state_table.committed(keys).is_prefix_of(state_table.committed(keys + more))
   claim state_table.committed(keys).is_prefix_of(state_table.text_of(keys + more))
