@@ -1,7 +1,8 @@
 // Checks a finished table against its rules, using nothing from the compiler. It tries a finite set
 // of typings, and a proof shows that a table that passes is right for every typing.
+import ./meaning { Steps, first_text, has_rule, left_over, same_match }
 import ./rules { Rules }
-import ./states { Table, start }
+import ./states { Chars, Table, start }
 
 part proofs/audit
 
@@ -13,23 +14,19 @@ pub spec fn obeys(state_table: Table, rules: Rules, keys: [Char]) -> Bool {
   state_table.text_of(keys) == first_text(rules, keys) + state_table.text_of(left_over(rules, keys))
 }
 
-// How many keys the longest rule at the front matches, or 0 if there's none.
-pub spec fn longest(rules: Rules, keys: [Char]) -> Int {
-  claim 0 <= result <= keys.size
-  claim result == 0 or rules.has(keys[..result])
-  claim every size in result + 1..=keys.size { not rules.has(keys[..size]) }
+// `obeys` speaks of one match, so it only fixes the text of keys that are used up in the end.
+pub proof fn has_the_whole_text(state_table: Table, rules: Rules, keys: [Char]) {
+  require every typing: Chars { obeys(state_table, rules, typing.chars) }
+  require meaning.ends(rules, keys)
+  claim meaning.makes(rules, keys, state_table.text_of(keys))
 
-  if keys.is_empty() or rules.has(keys) { keys.size } else { longest(rules, keys[..keys.size - 1]) }
-}
-
-pub spec fn first_text(rules: Rules, keys: [Char]) -> [Char] {
-  size = longest(rules, keys)
-  if size > 0 { rules[keys[..size]].text } else { keys[..min(1, keys.size)] }
-}
-
-pub spec fn left_over(rules: Rules, keys: [Char]) -> [Char] {
-  size = longest(rules, keys)
-  if size > 0 { rules[keys[..size]].kept + keys[size..] } else { keys[min(1, keys.size)..] }
+  prove every steps: Steps {
+    if meaning.ends_within(rules, keys, steps.count) {
+      meaning.text_within(rules, keys, steps.count) == state_table.text_of(keys)
+    }
+  } by {
+    text_by_steps(state_table, rules, keys, steps.count)
+  }
 }
 
 // Keys that are the beginning of a longer rule, and so may have to wait.
@@ -37,7 +34,7 @@ type Partials = Set<List<Char>>
 
 pub fn passes(state_table: Table, rules: Rules) -> Bool {
   claim if result {
-    every keys: List<Char> { obeys(state_table, rules, keys) }
+    every keys: Chars { obeys(state_table, rules, keys.chars) }
   }
 
   partials = partial_matches(rules)
@@ -57,8 +54,8 @@ pub fn passes(state_table: Table, rules: Rules) -> Bool {
     if not can_wait(state_table, rules, partials, keys) { return false }
   }
 
-  prove every keys: List<Char> { obeys(state_table, rules, keys) } by {
-    audit_suffices(state_table, rules, partials, keys)
+  prove every keys: Chars { obeys(state_table, rules, keys.chars) } by {
+    audit_suffices(state_table, rules, partials, keys.chars)
   }
 
   true

@@ -2,13 +2,19 @@
 import ./audit
 import ./early
 import ./matcher { Run, Trie }
+import ./meaning
 import ./rules { Rules }
 import ./states { Chars, Move, State, Table }
 
 // Fails with `matcher.Endless` if some typing would feed keys back forever.
 pub fn compile(rules: Rules) -> Table {
   claim if succeeds {
-    every keys: List<Char> { audit.obeys(result, rules, keys) }
+    every keys: Chars { audit.obeys(result, rules, keys.chars) }
+  }
+
+  // No typing is fed back forever, and the final text is what the rules make of it.
+  claim if succeeds {
+    every keys: Chars { meaning.makes(rules, keys.chars, result.text_of(keys.chars)) }
   }
 
   // After any typing, the committed text is exactly what no later key could change.
@@ -19,6 +25,13 @@ pub fn compile(rules: Rules) -> Table {
   plain = plain_states(Trie.new(rules))
   state_table = Table.from_states(early.release(plain)) else panic("each move leads to a state")
   if not audit.passes(state_table, rules) { panic("the table doesn't do what its rules say") }
+  prove every keys: Chars {
+    meaning.makes(rules, keys.chars, state_table.text_of(keys.chars))
+  } by {
+    meaning.every_typing_ends(rules, keys.chars)
+    audit.has_the_whole_text(state_table, rules, keys.chars)
+  }
+
   prove every keys: Chars { state_table.commits_what_is_certain(keys.chars) } by {
     early.releases_all_that_is_certain(state_table, keys.chars)
   }
@@ -29,9 +42,12 @@ pub fn compile(rules: Rules) -> Table {
 // Makes a state for each node at which typing can wait. These states commit a rule's text only once
 // that rule has won.
 //
-// Running the keys of every node finds every loop. Any typing is a series of steps from one node to
-// the next, and each step is part of one of these runs.
+// Running the keys of every node finds every loop (see `meaning.every_typing_ends`).
 fn plain_states(trie: Trie) -> List<State> {
+  claim if succeeds {
+    every keys, _ in trie.rules { meaning.ends(trie.rules, keys) }
+  }
+
   runs = trie.nodes.map(node => trie.run(node.keys))
   var state_of = Map<Size, Size>()
   for index, node in trie.nodes {

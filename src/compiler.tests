@@ -37,6 +37,11 @@ test "a loop is rejected, with keys that set it off" {
   expect compile(rules_of("a -> 1 keep a; aa -> 2; ab -> 3")) fails matcher.Endless { .. }
 }
 
+test "a loop is rejected even if it makes no text" {
+  source = each(`a -> "" keep a`, `a -> "" keep b; b -> "" keep a`, `abcde -> "" keep abcde`)
+  expect compile(rules_of(source)) fails matcher.Endless { .. }
+}
+
 test "only the rules that are left after layering can make a loop" {
   looping = rules_of("a -> 1 keep b; b -> 2 keep a")
   expect compile(rules.overlay(looping, rules_of("b -> 2"))) succeeds

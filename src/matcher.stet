@@ -1,6 +1,9 @@
 // Applies the rules directly to some keys, and notices if that would never end. The compiler fills
 // in its table from these runs.
+import ./meaning
 import ./rules { Rule, Rules }
+
+part proofs/matcher
 
 const root = 0
 
@@ -12,22 +15,54 @@ pub data Node { keys: List<Char>, rule: Rule? = none, children: Map<Char, Size> 
 pub fn Node.can_wait(self) -> Bool { @keys.is_empty() or not @children.is_empty() }
 
 // The nodes are sorted by their keys, so the order of the rules makes no difference.
-pub type Trie { pub readonly nodes: List<Node> }
-
-pub fn Trie.new(rules: Rules) -> Trie {
-  var nodes: List<Node> = [Node { keys: [] }]
-  for keys in rules.keys().sorted() {
-    var node: Size = root
-    for at, key in keys {
-      fresh = nodes.size
-      node = nodes[node].children.get_or_insert(key, fresh)
-      if node == fresh { nodes.push(Node { keys: keys[..=at] }) }
-    }
-
-    nodes[node].rule = rules[keys]
+pub type Trie { pub readonly nodes: List<Node>, pub readonly rules: ProofOnly<Rules> }
+  claim is_linked(@nodes)
+  claim every node in @nodes { node.rule == @rules.get(node.keys) }
+  claim every keys, _ in @rules {
+    any node in @nodes { node.keys == keys }
   }
 
-  Trie { nodes }
+pub fn Trie.new(rules: Rules) -> Trie {
+  claim identical(result.rules, rules)
+
+  var nodes: List<Node> = [Node { keys: [] }]
+  sorted_keys = rules.keys().sorted()
+  for at, keys in sorted_keys {
+    invariant is_linked(nodes)
+    invariant every node in nodes { node.rule is none or node.rule == rules.get(node.keys) }
+    invariant every done in sorted_keys[..at] {
+      any node in nodes { node.keys == done and node.rule is not none }
+    }
+
+    last = add_path(edit nodes, keys)
+    nodes[last].rule = rules[keys]
+  }
+
+  Trie { nodes, rules: proof_only(rules) }
+}
+
+// Adds any nodes that are missing on the way to these keys, and returns the node for all of them.
+fn add_path(edit nodes: List<Node>, keys: [Char]) -> Size {
+  proved require is_linked(nodes)
+  claim is_linked(nodes) and adds_no_rule(old nodes, nodes)
+  claim result < nodes.size and nodes[result].keys == keys
+
+  var node: Size = root
+  for at, key in keys {
+    invariant is_linked(nodes) and adds_no_rule(old nodes, nodes)
+    invariant node < nodes.size and nodes[node].keys == keys[..at]
+
+    spec before = nodes
+    spec parent = node
+    fresh = nodes.size
+    node = nodes[node].children.get_or_insert(key, fresh)
+    if node == fresh {
+      nodes.push(Node { keys: keys[..=at] })
+      proof stays_linked(before, nodes, parent, key)
+    }
+  }
+
+  node
 }
 
 // A moment at which a run had read all its keys, and would have waited at `node` if more could
@@ -42,9 +77,15 @@ pub data Endless { typed: List<Char>, cycle: List<(List<Char>, Rule)> }
 
 // Types the keys, and then ends the input.
 pub fn Trie.run(self, keys: [Char]) -> Run {
+  claim if succeeds { meaning.ends(@rules, keys) }
+
   var run = Run { text: [], pauses: [] }, watch = LoopWatch {}
   var unread = keys.reversed()  // A stack, with the next key last.
   loop {
+    invariant meaning.ends(@rules, keys) == meaning.ends(@rules, unread.reversed())
+
+    spec input = unread.reversed()
+    proof meaning.ends_as_the_rest_does(@rules, input)
     search = @search(unread)
     if search.stop.next_key is none and @nodes[search.stop.node].can_wait() {
       run.pauses.push(Pause { text_size: run.text.size, node: search.stop.node })
@@ -64,6 +105,8 @@ pub fn Trie.run(self, keys: [Char]) -> Run {
       run.text.push(first_key)
       unread.truncate(unread.size - 1)
     }
+
+    prove unread.reversed() == meaning.left_over(@rules, input)
   }
 }
 
@@ -82,10 +125,21 @@ data Search {
 }
 
 fn Trie.search(self, unread: [Char]) -> Search {
+  claim @is_longest(result.longest, unread.reversed())
+
+  spec input = unread.reversed()
   var node: Size = root, longest: Size? = none
   for at, key in reverse unread {
-    node = @nodes[node].children.get(key)
-      else return Search { stop: Stop { node, next_key: key }, longest, unseen: at + 1 }
+    invariant node < @nodes.size and @nodes[node].keys == input[..unread.size - at]
+    invariant @is_longest(longest, @nodes[node].keys)
+
+    prove input[..unread.size - at] == @nodes[node].keys + [key]
+    proof one_key_further(self, node, longest, key)
+    node = @nodes[node].children.get(key) else {
+      proof nothing_further(self, node, longest, key, input)
+      return Search { stop: Stop { node, next_key: key }, longest, unseen: at + 1 }
+    }
+
     if @nodes[node].rule is not none { longest = node }
   }
 

@@ -1,6 +1,10 @@
 // Why the typings that the audit tries stand for all others.
 part of audit
 
+spec fn is_among(partials: Partials, keys: [Char]) -> Bool {
+  keys.size <= Size.max_items() and partials.has(keys)
+}
+
 spec fn has_beginnings(partials: Partials, keys: [Char]) -> Bool {
   every size in 0..keys.size { partials.has(keys[..size]) }
 }
@@ -23,7 +27,7 @@ spec fn moves_settle(
   state: Int,
 ) -> Bool {
   0 <= state < state_table.states.size and every key, _ in state_table.states[state].moves {
-    partials.has(keys + [key]) or settles(state_table, rules, keys + [key])
+    is_among(partials, keys + [key]) or settles(state_table, rules, keys + [key])
   }
 }
 
@@ -34,13 +38,6 @@ spec fn waits_well(state_table: Table, rules: Rules, partials: Partials, keys: [
     and (other == start or moves_settle(state_table, rules, partials, keys, other))
 }
 
-// A key that doesn't complete a rule leaves the first match as it was.
-proof fn same_match(rules: Rules, keys: [Char], key: Char) {
-  require keys.size > 0, not rules.has(keys + [key])
-  claim first_text(rules, keys + [key]) == first_text(rules, keys)
-  claim left_over(rules, keys + [key]) == left_over(rules, keys) + [key]
-}
-
 proof fn one_more_key(state_table: Table, keys: [Char], key: Char) {
   claim state_table.reached(keys + [key]) == state_table.step_next(state_table.reached(keys), key)
   claim state_table.committed(keys + [key])
@@ -48,7 +45,7 @@ proof fn one_more_key(state_table: Table, keys: [Char], key: Char) {
 }
 
 proof fn stays_settled(state_table: Table, rules: Rules, keys: [Char], key: Char) {
-  require keys.size > 0, not rules.has(keys + [key]), settles(state_table, rules, keys)
+  require keys.size > 0, not has_rule(rules, keys + [key]), settles(state_table, rules, keys)
   claim settles(state_table, rules, keys + [key])
 
   same_match(rules, keys, key)
@@ -57,7 +54,7 @@ proof fn stays_settled(state_table: Table, rules: Rules, keys: [Char], key: Char
 // A key that cuts a partial match short was either tried by the audit, or takes the fallback.
 proof fn cut_short(state_table: Table, rules: Rules, partials: Partials, keys: [Char], key: Char) {
   require waits_well(state_table, rules, partials, keys)
-  require not rules.has(keys + [key]), not partials.has(keys + [key])
+  require not has_rule(rules, keys + [key]), not is_among(partials, keys + [key])
   claim settles(state_table, rules, keys + [key])
 
   left = left_over(rules, keys)
@@ -79,20 +76,33 @@ proof fn cut_short(state_table: Table, rules: Rules, partials: Partials, keys: [
 proof fn audit_suffices(state_table: Table, rules: Rules, partials: Partials, keys: [Char]) {
   require covers(partials, rules)
   require every matched, _ in rules {
-    partials.has(matched) or settles(state_table, rules, matched)
+    is_among(partials, matched) or settles(state_table, rules, matched)
   }
 
   require every partial in partials { waits_well(state_table, rules, partials, partial) }
-  claim partials.has(keys) or settles(state_table, rules, keys)
+  claim is_among(partials, keys) or settles(state_table, rules, keys)
   claim obeys(state_table, rules, keys)
 
   key = keys.last() else return
   earlier = keys[..keys.size - 1]
-  if partials.has(keys) or rules.has(keys) { return }
-  if partials.has(earlier) {
+  if is_among(partials, keys) or has_rule(rules, keys) { return }
+  if is_among(partials, earlier) {
     cut_short(state_table, rules, partials, earlier, key)
   } else {
     audit_suffices(state_table, rules, partials, earlier)
     stays_settled(state_table, rules, earlier, key)
+  }
+}
+
+proof fn text_by_steps(state_table: Table, rules: Rules, keys: [Char], steps: Int) {
+  require every typing: Chars { obeys(state_table, rules, typing.chars) }
+  require meaning.ends_within(rules, keys, steps)
+  claim meaning.text_within(rules, keys, steps) == state_table.text_of(keys)
+  decreases steps
+
+  prove obeys(state_table, rules, Chars { chars: keys }.chars)
+
+  if keys.size > 0 {
+    text_by_steps(state_table, rules, left_over(rules, keys), steps - 1)
   }
 }

@@ -1,0 +1,119 @@
+// Why a run of the trie does what its rules mean.
+part of matcher
+
+// Whether the nodes form a trie: each has keys of its own, and its children lead to all the others
+// that begin with those.
+spec fn is_linked(nodes: [Node]) -> Bool {
+  nodes.size > root
+    and nodes[root].keys.is_empty()
+    and links_are_right(nodes)
+    and has_every_link(nodes)
+    and every i, a in nodes {
+      every j, b in nodes { i == j or a.keys != b.keys }
+    }
+}
+
+spec fn links_are_right(nodes: [Node]) -> Bool {
+  every node in nodes {
+    every key, child in node.children {
+      child < nodes.size and nodes[child].keys == node.keys + [key]
+    }
+  }
+}
+
+spec fn has_every_link(nodes: [Node]) -> Bool {
+  every above in nodes {
+    every below in nodes {
+      if above.keys.size < below.keys.size and above.keys.is_prefix_of(below.keys) {
+        above.children.has(below.keys[above.keys.size])
+      }
+    }
+  }
+}
+
+// Whether the old nodes have the keys and rules that they had, and any new ones have no rule.
+spec fn adds_no_rule(before: [Node], after: [Node]) -> Bool {
+  before.size <= after.size
+    and (every at, node in before { after[at].keys == node.keys and after[at].rule == node.rule })
+    and every at in before.size..after.size { after[at].rule is none }
+}
+
+proof fn stays_linked(before: [Node], after: [Node], parent: Int, key: Char) {
+  require is_linked(before), 0 <= parent < before.size, not before[parent].children.has(key)
+  require after.size == before.size + 1
+  require every at, node in before { after[at].keys == node.keys }
+  require every at, node in before { at == parent or after[at].children == node.children }
+  require after[parent].children.get(key) == before.size
+  require every other: Char {
+    other == key or after[parent].children.get(other) == before[parent].children.get(other)
+  }
+
+  require after[before.size].keys == before[parent].keys + [key],
+    after[before.size].children.is_empty()
+  claim is_linked(after)
+
+  added = before[parent].keys + [key]
+  prove every node in before { not added.is_prefix_of(node.keys) } by {
+    prove if added.is_prefix_of(node.keys) {
+      before[parent].keys.is_prefix_of(node.keys) and node.keys[before[parent].keys.size] == key
+    }
+  }
+
+  prove every at, node in before {
+    if node.keys.size < added.size and node.keys.is_prefix_of(added) {
+      after[at].children.has(added[node.keys.size])
+    }
+  } by {
+    prove node.keys.is_prefix_of(before[parent].keys)
+    prove if node.keys.size == before[parent].keys.size { node.keys == before[parent].keys }
+  }
+
+  prove links_are_right(after)
+  prove has_every_link(after)
+}
+
+// Whether `found` is the node of the longest rule at the front of `keys`, or none if there's none.
+spec fn Trie.is_longest(self, found: Size?, keys: [Char]) -> Bool {
+  size = meaning.longest(@rules, keys)
+  node = found else return size == 0
+  size > 0 and node < @nodes.size and @nodes[node].keys == keys[..size]
+}
+
+proof fn one_key_further(trie: Trie, node: Int, longest: Size?, key: Char) {
+  require 0 <= node < trie.nodes.size, trie.is_longest(longest, trie.nodes[node].keys)
+  claim if trie.nodes[node].children.get(key) is some(child) {
+    child < trie.nodes.size
+      and trie.nodes[child].keys == trie.nodes[node].keys + [key]
+      and trie.is_longest(
+        if trie.nodes[child].rule is none { longest } else { some(child) },
+        trie.nodes[child].keys,
+      )
+  }
+
+  prove (trie.nodes[node].keys + [key])[..trie.nodes[node].keys.size] == trie.nodes[node].keys
+}
+
+// No rule begins with keys that lead out of the trie.
+proof fn no_rule_beyond(trie: Trie, node: Int, key: Char, keys: [Char]) {
+  require 0 <= node < trie.nodes.size, not trie.nodes[node].children.has(key)
+  require (trie.nodes[node].keys + [key]).is_prefix_of(keys)
+  claim not meaning.has_rule(trie.rules, keys)
+
+  prove trie.nodes[node].keys.is_prefix_of(keys) and keys[trie.nodes[node].keys.size] == key
+  prove every other in trie.nodes { other.keys != keys }
+}
+
+proof fn nothing_further(trie: Trie, node: Int, longest: Size?, key: Char, keys: [Char]) {
+  require 0 <= node < trie.nodes.size, not trie.nodes[node].children.has(key)
+  require (trie.nodes[node].keys + [key]).is_prefix_of(keys)
+  require trie.is_longest(longest, trie.nodes[node].keys)
+  claim trie.is_longest(longest, keys)
+
+  no_rule_beyond(trie, node, key, keys)
+  earlier = keys[..keys.size - 1]
+  if earlier.size > trie.nodes[node].keys.size {
+    nothing_further(trie, node, longest, key, earlier)
+  } else {
+    prove earlier == trie.nodes[node].keys
+  }
+}
