@@ -17,6 +17,9 @@ pub fn compile(rules: Rules) -> Table {
     every keys: Chars { meaning.makes(rules, keys.chars, result.text_of(keys.chars)) }
   }
 
+  // Rules are only rejected for a typing that really would be fed back forever.
+  claim if fails endless { not meaning.ends(rules, endless.typed) }
+
   // After any typing, the committed text is exactly what no later key could change.
   claim if succeeds {
     every keys: Chars { result.commits_what_is_certain(keys.chars) }
@@ -47,6 +50,8 @@ fn plain_states(trie: Trie) -> List<State> {
   claim if succeeds {
     every keys, _ in trie.rules { meaning.ends(trie.rules, keys) }
   }
+
+  claim if fails endless { not meaning.ends(trie.rules, endless.typed) }
 
   runs = trie.nodes.map(node => trie.run(node.keys))
   var state_of = Map<Size, Size>()

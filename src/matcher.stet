@@ -1,9 +1,10 @@
 // Applies the rules directly to some keys, and notices if that would never end. The compiler fills
 // in its table from these runs.
-import ./meaning
+import ./meaning { Steps, ends, ends_within, is_decided, left_over }
 import ./rules { Rule, Rules }
+import ./states { Chars }
 
-part proofs/matcher
+part proofs/matcher, proofs/loops
 
 const root = 0
 
@@ -77,12 +78,14 @@ pub data Endless { typed: List<Char>, cycle: List<(List<Char>, Rule)> }
 
 // Types the keys, and then ends the input.
 pub fn Trie.run(self, keys: [Char]) -> Run {
-  claim if succeeds { meaning.ends(@rules, keys) }
+  claim succeeds == ends(@rules, keys)
+  claim if fails endless { endless.typed == keys }
 
   var run = Run { text: [], pauses: [] }, watch = LoopWatch {}
   var unread = keys.reversed()  // A stack, with the next key last.
   loop {
-    invariant meaning.ends(@rules, keys) == meaning.ends(@rules, unread.reversed())
+    invariant ends(@rules, keys) == ends(@rules, unread.reversed())
+    invariant every earlier in watch.open { @has_led(earlier, unread.reversed()) }
 
     spec input = unread.reversed()
     proof meaning.ends_as_the_rest_does(@rules, input)
@@ -92,10 +95,13 @@ pub fn Trie.run(self, keys: [Char]) -> Run {
     }
 
     first_key = unread.last() else return run
+    spec before = watch.open
     if watch.note(search) is some(cycle) {
+      proof repeat_never_ends(self, before, search, input)
       fail Endless { typed: keys, cycle: cycle.map(node => (@nodes[node].keys, @rule_at(node))) }
     }
 
+    proof all_lead_on(self, before, watch.open, search, input)
     if search.longest is some(matched) {
       rule = @rule_at(matched)
       run.text.extend(rule.text)
@@ -106,7 +112,7 @@ pub fn Trie.run(self, keys: [Char]) -> Run {
       unread.truncate(unread.size - 1)
     }
 
-    prove unread.reversed() == meaning.left_over(@rules, input)
+    prove unread.reversed() == left_over(@rules, input)
   }
 }
 
@@ -125,7 +131,7 @@ data Search {
 }
 
 fn Trie.search(self, unread: [Char]) -> Search {
-  claim @is_longest(result.longest, unread.reversed())
+  claim @is_longest(result.longest, unread.reversed()) and @saw(result, unread.reversed())
 
   spec input = unread.reversed()
   var node: Size = root, longest: Size? = none
@@ -137,6 +143,7 @@ fn Trie.search(self, unread: [Char]) -> Search {
     proof one_key_further(self, node, longest, key)
     node = @nodes[node].children.get(key) else {
       proof nothing_further(self, node, longest, key, input)
+      proof decided_outside(self, node, key)
       return Search { stop: Stop { node, next_key: key }, longest, unseen: at + 1 }
     }
 
@@ -157,12 +164,25 @@ type LoopWatch {
   open: List<Search> = [],  // The searches whose unseen input is still unseen, oldest first.
   open_since: Map<Stop, Size> = Map(),  // Where each of those is in `matches`.
 }
+  claim every j in 0..@open.size {
+    every i in 0..j { @open[i].unseen <= @open[j].unseen }
+  }
+  claim every stop, _ in @open_since {
+    any search in @open { search.stop == stop }
+  }
 
 // Records a search. If the run is endless, returns the nodes of the rules that repeat. A search
 // that finds no match has to be recorded too, since it may have looked further ahead than the
 // others.
 fn LoopWatch.note(edit self, search: Search) -> List<Size>? {
+  claim if result is none { is_kept(old @open, @open, search) } else { repeats(old @open, search) }
+
   while @open.last() is some(earlier) and earlier.unseen > search.unseen {
+    invariant @open.is_prefix_of(old @open)
+    invariant every stop, _ in @open_since {
+      any each in @open { each.stop == stop }
+    }
+
     _ = @open_since.swap_remove(earlier.stop)
     _ = @open.pop()
   }
