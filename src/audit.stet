@@ -1,6 +1,6 @@
 // Checks a finished table against its rules, using nothing from the compiler. It tries a finite set
 // of typings, and a proof shows that a table that passes is right for every typing.
-import ./meaning { Steps, first_text, has_rule, left_over, same_match }
+import ./meaning { Steps, first_text, has_rule, is_decided, left_over, same_match }
 import ./rules { Rules }
 import ./states { Chars, Table, start }
 
@@ -12,6 +12,17 @@ part proofs/audit
 pub spec fn obeys(state_table: Table, rules: Rules, keys: [Char]) -> Bool {
   if keys.is_empty() { return state_table.text_of(keys).is_empty() }
   state_table.text_of(keys) == first_text(rules, keys) + state_table.text_of(left_over(rules, keys))
+}
+
+// Whether the table's pending keys are what the rules say. If the first match is decided, they're
+// those of the keys that it leaves. If it isn't, all the keys are pending.
+pub spec fn shows_pending(state_table: Table, rules: Rules, keys: [Char]) -> Bool {
+  state_table.pending_after(keys)
+    == if is_decided(rules, keys) {
+      state_table.pending_after(left_over(rules, keys))
+    } else {
+      keys
+    }
 }
 
 // `obeys` speaks of one match, so it only fixes the text of keys that are used up in the end.
@@ -29,12 +40,31 @@ pub proof fn has_the_whole_text(state_table: Table, rules: Rules, keys: [Char]) 
   }
 }
 
+pub proof fn has_the_pending_keys(state_table: Table, rules: Rules, keys: [Char]) {
+  require every typing: Chars { shows_pending(state_table, rules, typing.chars) }
+  require meaning.ends(rules, keys)
+  claim meaning.leaves_pending(rules, keys, state_table.pending_after(keys))
+
+  pending = state_table.pending_after(keys)
+  prove every steps: Steps {
+    if meaning.ends_within(rules, keys, steps.count) {
+      meaning.waiting_within(rules, keys, steps.count) == pending and not is_decided(rules, pending)
+    }
+  } by {
+    pending_by_steps(state_table, rules, keys, steps.count)
+  }
+}
+
 // Keys that are the beginning of a longer rule, and so may have to wait.
 type Partials = Set<List<Char>>
 
 pub fn passes(state_table: Table, rules: Rules) -> Bool {
   claim if result {
     every keys: Chars { obeys(state_table, rules, keys.chars) }
+  }
+
+  claim if result {
+    every keys: Chars { shows_pending(state_table, rules, keys.chars) }
   }
 
   partials = partial_matches(rules)
@@ -58,16 +88,21 @@ pub fn passes(state_table: Table, rules: Rules) -> Bool {
     audit_suffices(state_table, rules, partials, keys.chars)
   }
 
+  prove every keys: Chars { shows_pending(state_table, rules, keys.chars) } by {
+    audit_suffices(state_table, rules, partials, keys.chars)
+    partial_is_undecided(rules, partials, keys.chars)
+  }
+
   true
 }
 
 fn partial_matches(rules: Rules) -> Partials {
-  claim covers(result, rules)
+  claim covers(result, rules) and are_undecided(result, rules)
 
   var partials: Partials = Set()
   partials.add([])
   for keys, _ in rules {
-    invariant partials.has([])
+    invariant partials.has([]) and are_undecided(partials, rules)
     invariant every done, _ in rules { _rest.has(done) or has_beginnings(partials, done) }
 
     add_beginnings(edit partials, keys)
@@ -79,6 +114,9 @@ fn partial_matches(rules: Rules) -> Partials {
 fn add_beginnings(edit partials: Partials, keys: [Char]) {
   claim has_beginnings(partials, keys)
   claim every earlier in old partials { partials.has(earlier) }
+  claim every partial in partials {
+    (old partials).has(partial) or (partial.size < keys.size and partial.is_prefix_of(keys))
+  }
 
   for size in 0..keys.size { partials.add(keys[..size]) }
 }
@@ -105,15 +143,18 @@ fn is_settled(state_table: Table, rules: Rules, keys: [Char]) -> Bool {
   whole.next == rest.next and whole.text == text + rest.text
 }
 
-// Whether the table is right if the input ends after this partial match, or a key cuts it short.
+// Whether the table has this partial match as its pending keys, and is right if the input ends
+// there, or a key cuts it short.
 fn can_wait(state_table: Table, rules: Rules, partials: Partials, keys: [Char]) -> Bool {
   claim if result { waits_well(state_table, rules, partials, keys) }
 
   (text, left) = first_match(rules, keys)
   if state_table.final_text(keys) != text + state_table.final_text(left) { return false }
 
-  // A key that has a move in neither of these states commits the same text as the end of the input.
   own = state_table.feed(keys).next
+  if state_table.states[own].pending != keys { return false }
+
+  // A key that has a move in neither of these states commits the same text as the end of the input.
   other = state_table.feed(left).next
   are_moves_settled(state_table, rules, partials, keys, own)
     and (other == start or are_moves_settled(state_table, rules, partials, keys, other))

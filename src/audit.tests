@@ -29,3 +29,14 @@ test "a table fails the audit if it lacks any one of its moves" {
     }
   }
 }
+
+test "a table fails the audit if any one state has the wrong pending keys" {
+  complete = compiler.compile(rules_of(office))
+  wrong = each("", "a", "nyt").char_list()
+  for index in start + 1..complete.states.size {
+    var damaged = copy complete.states
+    damaged[index].pending = wrong
+    expect Table.from_states(damaged) is some(mislabeled)
+      and not passes(mislabeled, rules_of(office))
+  }
+}

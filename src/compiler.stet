@@ -17,6 +17,13 @@ pub fn compile(rules: Rules) -> Table {
     every keys: Chars { meaning.makes(rules, keys.chars, result.text_of(keys.chars)) }
   }
 
+  // The pending keys are the ones that are waiting to see whether a longer rule matches.
+  claim if succeeds {
+    every keys: Chars {
+      meaning.leaves_pending(rules, keys.chars, result.pending_after(keys.chars))
+    }
+  }
+
   // Rules are only rejected for a typing that really would be fed back forever.
   claim if fails endless { not meaning.ends(rules, endless.typed) }
 
@@ -33,6 +40,13 @@ pub fn compile(rules: Rules) -> Table {
   } by {
     meaning.every_typing_ends(rules, keys.chars)
     audit.has_the_whole_text(state_table, rules, keys.chars)
+  }
+
+  prove every keys: Chars {
+    meaning.leaves_pending(rules, keys.chars, state_table.pending_after(keys.chars))
+  } by {
+    meaning.every_typing_ends(rules, keys.chars)
+    audit.has_the_pending_keys(state_table, rules, keys.chars)
   }
 
   prove every keys: Chars { state_table.commits_what_is_certain(keys.chars) } by {

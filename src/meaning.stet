@@ -72,3 +72,15 @@ pub spec fn is_decided(rules: Rules, keys: [Char]) -> Bool {
   keys.size > 0
     and every longer, _ in rules { longer.size <= keys.size or not keys.is_prefix_of(longer) }
 }
+
+// The keys that are left after at most this many matches, if only decided ones are made.
+pub spec fn waiting_within(rules: Rules, keys: [Char], steps: Int) -> [Char] {
+  if steps <= 0 or not is_decided(rules, keys) { return keys }
+  waiting_within(rules, left_over(rules, keys), steps - 1)
+}
+
+// Whether `pending` is what's left of the keys once every decided match has been made.
+pub spec fn leaves_pending(rules: Rules, keys: [Char], pending: [Char]) -> Bool {
+  not is_decided(rules, pending)
+    and any steps: Steps { waiting_within(rules, keys, steps.count) == pending }
+}

@@ -101,6 +101,8 @@ pub spec fn Table.text_of(self, keys: [Char]) -> [Char] {
   @committed(keys) + @fallback_of(@reached(keys))
 }
 
+pub spec fn Table.pending_after(self, keys: [Char]) -> [Char] { @states[@reached(keys)].pending }
+
 // Keys or text of any length. A claim about every `List<Char>` stops at the size that code can
 // hold.
 pub spec data Chars { chars: List<Char> }

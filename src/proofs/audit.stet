@@ -13,6 +13,10 @@ spec fn covers(partials: Partials, rules: Rules) -> Bool {
   partials.has([]) and every keys, _ in rules { has_beginnings(partials, keys) }
 }
 
+spec fn are_undecided(partials: Partials, rules: Rules) -> Bool {
+  every partial in partials { not is_decided(rules, partial) }
+}
+
 spec fn settles(state_table: Table, rules: Rules, keys: [Char]) -> Bool {
   left = left_over(rules, keys)
   state_table.reached(keys) == state_table.reached(left)
@@ -34,6 +38,7 @@ spec fn moves_settle(
 spec fn waits_well(state_table: Table, rules: Rules, partials: Partials, keys: [Char]) -> Bool {
   other = state_table.reached(left_over(rules, keys))
   obeys(state_table, rules, keys)
+    and state_table.pending_after(keys) == keys
     and moves_settle(state_table, rules, partials, keys, state_table.reached(keys))
     and (other == start or moves_settle(state_table, rules, partials, keys, other))
 }
@@ -104,5 +109,30 @@ proof fn text_by_steps(state_table: Table, rules: Rules, keys: [Char], steps: In
 
   if keys.size > 0 {
     text_by_steps(state_table, rules, left_over(rules, keys), steps - 1)
+  }
+}
+
+proof fn partial_is_undecided(rules: Rules, partials: Partials, keys: [Char]) {
+  require covers(partials, rules), are_undecided(partials, rules)
+  claim is_among(partials, keys) == not is_decided(rules, keys)
+
+  prove every longer, _ in rules {
+    if keys.size < longer.size and keys.is_prefix_of(longer) { is_among(partials, keys) }
+  } by {
+    prove partials.has(longer[..keys.size])
+  }
+}
+
+proof fn pending_by_steps(state_table: Table, rules: Rules, keys: [Char], steps: Int) {
+  require every typing: Chars { shows_pending(state_table, rules, typing.chars) }
+  require meaning.ends_within(rules, keys, steps)
+  claim meaning.waiting_within(rules, keys, steps) == state_table.pending_after(keys)
+  claim not is_decided(rules, state_table.pending_after(keys))
+  decreases steps
+
+  prove shows_pending(state_table, rules, Chars { chars: keys }.chars)
+
+  if is_decided(rules, keys) {
+    pending_by_steps(state_table, rules, left_over(rules, keys), steps - 1)
   }
 }
