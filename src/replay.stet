@@ -5,17 +5,54 @@ import ./words
 
 // Passes `visit` a heading, a row for each key, and a row for the end of the input.
 fn each_row(state_table: Table, keys: [Char], visit: fn([Text])) {
-  visit(["key", "committed", "pending", "pending keys"])
+  claim show.calls.size == keys.size + 2
+  claim before show(row, _) {
+    number = show.calls.size
+    if number > keys.size {
+      is_end_row(row, state_table, keys)
+    } else if number > 0 {
+      is_key_row(row, state_table, keys[..number])
+    }
+  }
+
+  show(["key", "committed", "pending", "pending keys"], visit)
   var committed = List<Char>(), current: Size = start
-  for key in keys {
+  for at, key in keys {
+    invariant show.calls.size == at + 1
+    invariant committed == state_table.committed(keys[..at])
+      and current == state_table.reached(keys[..at])
+
     move = state_table.press(current, key)
     committed.extend(move.text)
     current = move.next
     state = state_table.states[current]
-    visit([words.spell([key]), cell(committed), cell(state.fallback), cell(state.pending)])
+    show([words.spell([key]), cell(committed), cell(state.fallback), cell(state.pending)], visit)
   }
 
-  visit(["(end)", cell(state_table.final_text(keys))])
+  show(["(end)", cell(state_table.final_text(keys))], visit)
+}
+
+// Every row goes through here, since a claim can't name the calls of a closure.
+fn show(row: [Text], visit: fn([Text])) { visit(row) }
+
+// Whether the row has the last key that was typed, the committed text, what would be added to that
+// if the input ended, and the pending keys.
+spec fn is_key_row(row: [Text], state_table: Table, typed: [Char]) -> Bool {
+  committed = state_table.committed(typed)
+  row.size == 4
+    and typed.last() is some(key)
+    and row[0] == words.spell([key])
+    and is_cell(row[1], committed)
+    and is_cell(row[2], state_table.text_of(typed)[committed.size..])
+    and is_cell(row[3], state_table.pending_after(typed))
+}
+
+spec fn is_end_row(row: [Text], state_table: Table, typed: [Char]) -> Bool {
+  row.size == 2 and row[0] == "(end)" and is_cell(row[1], state_table.text_of(typed))
+}
+
+spec fn is_cell(text: Str, chars: [Char]) -> Bool {
+  chars.size <= Size.max_items() and text == cell(chars)
 }
 
 fn cell(chars: [Char]) -> Text {
