@@ -1,6 +1,6 @@
 import random
 import ./helpers { rules_of }
-import ./model { ModelRule }
+import ./model { ModelRule, Progress }
 import ./matcher
 import ./rules
 
@@ -129,6 +129,37 @@ test "what's committed is exactly what the model finds to be certain" (seed: u64
       // It's rare that only a longer future changes the text, and those are slow to try.
       expect committed == model.certain_text(model_rules, keys, near_futures)
         or committed == model.certain_text(model_rules, keys, model.typings(7))
+    }
+  }
+}
+
+// The proofs leave it open that the compiler could fail its own audit, or never notice a loop.
+test "long rules either compile, or are rejected with just the rules that repeat" (seed: u64) {
+  var rng = random.new(seed)
+  for _ in 0..5 {
+    model_rules = model.random_long_rules(edit rng)
+    _ = compiled(model_rules) catch endless {
+      repeating = model.repeating_rules(model_rules, Text.from_chars(endless.typed))
+      expect endless.cycle.map(((keys, _)) => Text.from_chars(keys)).sorted()
+        == repeating.keys().sorted()
+      continue
+    }
+  }
+}
+
+test "with long rules, the text and the pending keys are the model's after every key" (seed: u64) {
+  var rng = random.new(seed)
+  for _ in 0..5 {
+    model_rules = model.random_long_rules(edit rng)
+    compiled_table = compiled(model_rules) catch _ { continue }
+    typing = model.random_typing(edit rng, model_rules)
+    for size in 0..=typing.size {
+      keys = typing[..size]
+      fed = compiled_table.feed(keys.char_list())
+      state = compiled_table.states[fed.next]
+      expect Text.from_chars(fed.text) == model.certain_for_good(model_rules, keys)
+      expect Text.from_chars(fed.text + state.fallback) == model.final_text(model_rules, keys)
+      expect Text.from_chars(state.pending) == Progress {}.after(model_rules, keys).pending
     }
   }
 }
