@@ -1,5 +1,7 @@
 // These tests run the real main on a simulated machine.
+import random
 import server/scenarios { CommandResult, check_all_or_nothing, read_file, run_command, write_file }
+import ./model { ModelRule, Progress }
 
 const office_rules = "n -> ん\nna -> な\nta -> た\ntt -> っ keep t\n"
 
@@ -163,5 +165,62 @@ test "a file that isn't a table is refused" with scenarios {
     result = run_command(command)
     expect result.exit_code == 2 and result.stdout == ""
     expect result.stderr.starts_with("keytable: office isn't a compiled table: ")
+  })
+}
+
+// What `replay` should print, if all the keys and text are letters.
+fn model_replay(model_rules: [ModelRule], typing: Str) -> Text {
+  var rows: List<List<Text>> = [["key", "committed", "pending", "pending keys"]]
+  for size in 1..=typing.size {
+    keys = typing[..size]
+    committed = model.certain_for_good(model_rules, keys)
+    text = model.final_text(model_rules, keys) else panic("the rules have no loop")
+    pending_keys = Progress {}.after(model_rules, keys).pending
+    rows.push([keys[size - 1..], committed, text[committed.size..], pending_keys])
+  }
+
+  text = model.final_text(model_rules, typing) else panic("the rules have no loop")
+  rows.push(["(end)", text, "", ""])
+  widths = [0, 1, 2, 3].map(column => rows.map(row => row[column].size).max() else 0)
+  var printed = ""
+  for row in rows {
+    var line = ""
+    for column, cell in row { line.add(cell.pad_end(widths[column] + 2)) }
+    printed.add("{line.trim_end()}\n")
+  }
+
+  printed
+}
+
+test "from up to six rule files to the screen, it does what the model does" (seed: u64)
+    with scenarios {
+  var rng = random.new(seed)
+
+  // Short rules often replace each other.
+  layers = List.filled_by(1 + rng.below(6), _ => {
+    if rng.below(2) == 0 { model.random_rules(edit rng) } else { model.random_long_rules(edit rng) }
+  })
+
+  model_rules = model.layered(layers)
+  typing = model.random_typing(edit rng, model_rules)
+  with_tool(() => {
+    var command = "compile -o table"
+    for index, layer in layers {
+      write_file("layer{index}", model.source(layer))
+      command.add(" layer{index}")
+    }
+
+    compiled = run_command(command)
+    if model_rules.any(rule => model.final_text(model_rules, rule.keys) is none) {
+      expect compiled.exit_code == 1 and compiled.stderr.contains("would feed keys back forever")
+      expect read_file("table") is none
+      return
+    }
+
+    expect compiled == CommandResult {}
+    expect run_command("replay table {typing}")
+      == CommandResult { stdout: model_replay(model_rules, typing) }
+    expect run_command("replay table --final {typing}").stdout.strip_suffix("\n")
+      == model.final_text(model_rules, typing)
   })
 }

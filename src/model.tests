@@ -128,6 +128,18 @@ fn random_word(edit rng: random.Rng, letters: Str, min_size: Int, max_size: Int)
   word
 }
 
+// The rules that no later layer replaces.
+pub fn layered(layers: [List<ModelRule>]) -> List<ModelRule> {
+  var rules = List<ModelRule>()
+  for layer in reverse layers {
+    for rule in layer {
+      if rules.all(later => later.keys != rule.keys) { rules.push(rule) }
+    }
+  }
+
+  rules
+}
+
 pub fn source(rules: [ModelRule]) -> Text {
   rules.map(rule => "{rule.keys} -> \"{rule.text}\" keep \"{rule.kept}\"").join("\n")
 }

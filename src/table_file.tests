@@ -1,5 +1,7 @@
+import random
 import ./compiler
 import ./helpers { rules_of }
+import ./model
 
 const start_json = `{"pending":"","fallback":"","moves":{"n":{"text":"","next":1}}}`
 const n_json = `{"pending":"n","fallback":"ん","moves":{"a":{"text":"な","next":0}}}`
@@ -16,6 +18,16 @@ test "a table reads back, whatever its characters" (key: Char, text: List<Char>,
     State { pending: keys, fallback: text, moves: Map() },
   ]) else panic("the table is well formed")
   expect decode(encode(original)).states == original.states
+}
+
+test "any rules give the same file in any order, and it reads back" (seed: u64) {
+  var rng = random.new(seed)
+  var model_rules = model.random_long_rules(edit rng)
+  original = compiler.compile(rules_of(model.source(model_rules))) catch _ { return }
+  expect decode(encode(original)).states == original.states
+
+  rng.shuffle(edit model_rules)
+  expect encode(compiler.compile(rules_of(model.source(model_rules)))) == encode(original)
 }
 
 test "a damaged table is refused" {
