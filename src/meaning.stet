@@ -84,3 +84,46 @@ pub spec fn leaves_pending(rules: Rules, keys: [Char], pending: [Char]) -> Bool 
   not is_decided(rules, pending)
     and any steps: Steps { waiting_within(rules, keys, steps.count) == pending }
 }
+
+// No key is lost: the text has each key as often as it was typed, unless some rule uses that key
+// up.
+pub proof fn no_key_is_lost(rules: Rules, keys: [Char], text: [Char], key: Char) {
+  require makes(rules, keys, text)
+  require every matched, rule in rules {
+    matched.count_of(key) <= rule.text.count_of(key) + rule.kept.count_of(key)
+  }
+
+  claim keys.count_of(key) <= text.count_of(key)
+
+  prove every steps: Steps {
+    if ends_within(rules, keys, steps.count) {
+      keys.count_of(key) <= text_within(rules, keys, steps.count).count_of(key)
+    }
+  } by {
+    none_lost_within(rules, keys, key, steps.count)
+  }
+}
+
+// A key that no rule matches, such as a space, stays in its place. It ends any partial match just
+// as the end of the input would, and the keys after it start afresh.
+pub proof fn other_keys_stay_in_place(
+  rules: Rules,
+  before: [Char],
+  text_before: [Char],
+  key: Char,
+  after: [Char],
+  text_after: [Char],
+) {
+  require every matched, _ in rules { not matched.has(key) }
+  require makes(rules, before, text_before), makes(rules, after, text_after)
+  claim makes(rules, before + [key] + after, text_before + [key] + text_after)
+
+  prove every steps: Steps {
+    if ends_within(rules, before, steps.count)
+        and text_within(rules, before, steps.count) == text_before {
+      makes(rules, before + [key] + after, text_before + [key] + text_after)
+    }
+  } by {
+    in_place_within(rules, before, key, after, text_after, steps.count)
+  }
+}

@@ -91,3 +91,89 @@ proof fn one_more_key_ends(rules: Rules, keys: [Char], key: Char, steps: Int) {
     one_more_key_ends(rules, left_over(rules, keys), key, steps - 1)
   }
 }
+
+proof fn none_lost_within(rules: Rules, keys: [Char], key: Char, steps: Int) {
+  require ends_within(rules, keys, steps)
+  require every matched, rule in rules {
+    matched.count_of(key) <= rule.text.count_of(key) + rule.kept.count_of(key)
+  }
+
+  claim keys.count_of(key) <= text_within(rules, keys, steps).count_of(key)
+  decreases steps
+
+  if keys.is_empty() { return }
+  size = max(longest(rules, keys), 1)
+  prove keys == keys[..size] + keys[size..]
+  prove keys.count_of(key)
+    <= first_text(rules, keys).count_of(key) + left_over(rules, keys).count_of(key)
+  none_lost_within(rules, left_over(rules, keys), key, steps - 1)
+}
+
+proof fn makes_one_more(rules: Rules, keys: [Char], rest_text: [Char]) {
+  require keys.size > 0, makes(rules, left_over(rules, keys), rest_text)
+  claim makes(rules, keys, first_text(rules, keys) + rest_text)
+
+  left = left_over(rules, keys)
+  prove every steps: Steps {
+    if ends_within(rules, left, steps.count)
+        and text_within(rules, left, steps.count) == rest_text {
+      makes(rules, keys, first_text(rules, keys) + rest_text)
+    }
+  } by {
+    makes_within(rules, keys, Steps { count: steps.count + 1 })
+  }
+}
+
+proof fn makes_within(rules: Rules, keys: [Char], steps: Steps) {
+  require ends_within(rules, keys, steps.count)
+  claim makes(rules, keys, text_within(rules, keys, steps.count))
+}
+
+// No match reaches past a key that's in no rule.
+proof fn match_stops_at(rules: Rules, before: [Char], key: Char, after: [Char]) {
+  require every matched, _ in rules { not matched.has(key) }
+  claim longest(rules, before + [key] + after) == longest(rules, before)
+
+  keys = before + [key] + after
+  prove keys[before.size] == key and keys.has(key)
+  prove not has_rule(rules, keys)
+  if after.is_empty() {
+    prove keys[..keys.size - 1] == before
+  } else {
+    prove keys[..keys.size - 1] == before + [key] + after[..after.size - 1]
+    match_stops_at(rules, before, key, after[..after.size - 1])
+  }
+}
+
+proof fn in_place_within(
+  rules: Rules,
+  before: [Char],
+  key: Char,
+  after: [Char],
+  text_after: [Char],
+  steps: Int,
+) {
+  require every matched, _ in rules { not matched.has(key) }
+  require ends_within(rules, before, steps), makes(rules, after, text_after)
+  claim makes(rules, before + [key] + after, text_within(rules, before, steps) + [key] + text_after)
+  decreases steps
+
+  keys = before + [key] + after
+  match_stops_at(rules, before, key, after)
+  prove keys[..longest(rules, keys)] == before[..longest(rules, before)]
+  if before.is_empty() {
+    prove first_text(rules, keys) == [key] and left_over(rules, keys) == after
+    makes_one_more(rules, keys, text_after)
+    prove text_within(rules, before, steps) + [key] + text_after
+      == first_text(rules, keys) + text_after
+  } else {
+    left = left_over(rules, before)
+    prove first_text(rules, keys) == first_text(rules, before)
+    prove left_over(rules, keys) == left + [key] + after
+    in_place_within(rules, left, key, after, text_after, steps - 1)
+    rest_text = text_within(rules, left, steps - 1) + [key] + text_after
+    makes_one_more(rules, keys, rest_text)
+    prove text_within(rules, before, steps) + [key] + text_after
+      == first_text(rules, keys) + rest_text
+  }
+}
