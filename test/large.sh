@@ -22,3 +22,17 @@ code=0
 "$PROGRAM" compile loop 2> err || code=$?
 [ "$code" = 1 ]
 [ "$(wc -l < err)" = 10001 ]
+
+# 300 layers. Each replaces the rule for x, and the rule that the layer before it added.
+for n in $(seq 101 400); do
+  printf 'x -> %s\n%s -> new\n%s -> replaced\n' "$n" "$n" "$((n - 1))" > "layer$n"
+done
+"$PROGRAM" compile layer* -o table.json
+[ "$("$PROGRAM" replay table.json --final "x 101 399 400")" = "400 replaced replaced new" ]
+
+# A rule of 300 keys. The first key commits the X, which both rules begin with, and no more.
+long=a$(printf 'b%.0s' $(seq 299))
+printf 'a -> XY\n%s -> XZ\n' "$long" > long
+"$PROGRAM" compile long -o table.json
+"$PROGRAM" replay table.json "$long" | awk 'NR > 1 { print $2 }' | uniq -c | tr -d " " > committed
+printf "299X\n2XZ\n" | cmp - committed
