@@ -89,7 +89,6 @@ pub fn passes(state_table: Table, rules: Rules) -> Bool {
   }
 
   prove every keys: Chars { shows_pending(state_table, rules, keys.chars) } by {
-    audit_suffices(state_table, rules, partials, keys.chars)
     partial_is_undecided(rules, partials, keys.chars)
   }
 

@@ -45,7 +45,6 @@ pub fn compile(rules: Rules) -> Table {
   prove every keys: Chars {
     meaning.leaves_pending(rules, keys.chars, state_table.pending_after(keys.chars))
   } by {
-    meaning.every_typing_ends(rules, keys.chars)
     audit.has_the_pending_keys(state_table, rules, keys.chars)
   }
 

@@ -11,13 +11,7 @@ pub fn release(plain: [State]) -> List<State> {
 
   certain = certain_texts(plain)
   var released = copy plain
-  for index, edit state in released {
-    invariant released.size == plain.size
-    invariant every at in 0..index { is_shifted(plain[at], released[at], certain[at], certain) }
-    invariant every at in index..plain.size { identical(released[at], plain[at]) }
-
-    shift(edit state, certain[index], certain)
-  }
+  for index, edit state in released { shift(edit state, certain[index], certain) }
 
   proof nothing_is_left(plain, released, certain)
   released
@@ -44,20 +38,16 @@ fn certain_texts(plain: [State]) -> List<List<Char>> {
   claim is_estimate(plain, result) and are_agreed_from(0, plain, result)
 
   var certain = plain.map(state => state.fallback), has_changed = true
-  proof fallbacks_miss_nothing(plain, certain)
   while has_changed {
     invariant is_estimate(plain, certain)
-    invariant has_changed or are_agreed_from(0, plain, certain)
 
     has_changed = false
 
     // Most moves lead to a later state, so going backward takes fewer rounds.
     for index, state in reverse plain {
-      invariant is_estimate(plain, certain)
       invariant has_changed or are_agreed_from(index, plain, certain)
 
       for key, move in state.moves {
-        invariant is_estimate(plain, certain)
         invariant has_changed or are_agreed_from(index + 1, plain, certain)
         invariant has_changed or every done, made in state.moves {
           _rest.has(done) or agrees(made, certain[index], certain)

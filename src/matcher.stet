@@ -85,6 +85,8 @@ pub fn Trie.run(self, keys: [Char]) -> Run {
   var unread = keys.reversed()  // A stack, with the next key last.
   loop {
     invariant ends(@rules, keys) == ends(@rules, unread.reversed())
+
+    // This is why a search that repeats an open one means a loop.
     invariant every earlier in watch.open { @has_led(earlier, unread.reversed()) }
 
     spec input = unread.reversed()
@@ -137,10 +139,8 @@ fn Trie.search(self, unread: [Char]) -> Search {
   var node: Size = root, longest: Size? = none
   for at, key in reverse unread {
     invariant node < @nodes.size and @nodes[node].keys == input[..unread.size - at]
-    invariant @is_longest(longest, @nodes[node].keys)
+    invariant @is_longest(longest, @nodes[node].keys)  // It's the longest match so far.
 
-    prove input[..unread.size - at] == @nodes[node].keys + [key]
-    proof one_key_further(self, node, longest, key)
     node = @nodes[node].children.get(key) else {
       proof nothing_further(self, node, longest, key, input)
       proof decided_outside(self, node, key)
@@ -179,9 +179,6 @@ fn LoopWatch.note(edit self, search: Search) -> List<Size>? {
 
   while @open.last() is some(earlier) and earlier.unseen > search.unseen {
     invariant @open.is_prefix_of(old @open)
-    invariant every stop, _ in @open_since {
-      any each in @open { each.stop == stop }
-    }
 
     _ = @open_since.swap_remove(earlier.stop)
     _ = @open.pop()

@@ -18,7 +18,6 @@ fn each_row(state_table: Table, keys: [Char], visit: fn([Text])) {
   show(["key", "committed", "pending", "pending keys"], visit)
   var committed = List<Char>(), current: Size = start
   for at, key in keys {
-    invariant show.calls.size == at + 1
     invariant committed == state_table.committed(keys[..at])
       and current == state_table.reached(keys[..at])
 

@@ -105,8 +105,6 @@ proof fn text_by_steps(state_table: Table, rules: Rules, keys: [Char], steps: In
   claim meaning.text_within(rules, keys, steps) == state_table.text_of(keys)
   decreases steps
 
-  prove obeys(state_table, rules, Chars { chars: keys }.chars)
-
   if keys.size > 0 {
     text_by_steps(state_table, rules, left_over(rules, keys), steps - 1)
   }
@@ -115,12 +113,6 @@ proof fn text_by_steps(state_table: Table, rules: Rules, keys: [Char], steps: In
 proof fn partial_is_undecided(rules: Rules, partials: Partials, keys: [Char]) {
   require covers(partials, rules), are_undecided(partials, rules)
   claim is_among(partials, keys) == not is_decided(rules, keys)
-
-  prove every longer, _ in rules {
-    if keys.size < longer.size and keys.is_prefix_of(longer) { is_among(partials, keys) }
-  } by {
-    prove partials.has(longer[..keys.size])
-  }
 }
 
 proof fn pending_by_steps(state_table: Table, rules: Rules, keys: [Char], steps: Int) {
@@ -129,8 +121,6 @@ proof fn pending_by_steps(state_table: Table, rules: Rules, keys: [Char], steps:
   claim meaning.waiting_within(rules, keys, steps) == state_table.pending_after(keys)
   claim not is_decided(rules, state_table.pending_after(keys))
   decreases steps
-
-  prove shows_pending(state_table, rules, Chars { chars: keys }.chars)
 
   if is_decided(rules, keys) {
     pending_by_steps(state_table, rules, left_over(rules, keys), steps - 1)

@@ -52,27 +52,9 @@ spec fn is_shifted(plain: State, released: State, known: [Char], certain: [List<
     }
 }
 
-proof fn fallbacks_miss_nothing(plain: [State], certain: [List<Char>]) {
-  require certain.size == plain.size, every at, state in plain { certain[at] == state.fallback }
-  claim misses_nothing(plain, certain)
-
-  prove every at, state in plain {
-    text_along(plain, at, Chars { chars: [] }.chars) == state.fallback
-  }
-}
-
 proof fn sure_along(all: [State], state: Int, text: [Char], path: [Char]) {
   require is_sure(all, state, text)
   claim text.is_prefix_of(text_along(all, state, path))
-
-  prove text.is_prefix_of(text_along(all, state, Chars { chars: path }.chars))
-}
-
-proof fn sure_is_known(plain: [State], certain: [List<Char>], state: Int, text: [Char]) {
-  require misses_nothing(plain, certain), 0 <= state < certain.size, is_sure(plain, state, text)
-  claim text.is_prefix_of(certain[state])
-
-  prove Chars { chars: text }.chars.is_prefix_of(certain[state])
 }
 
 // Text that's sure to follow a state is either in a move's own text, or sure to follow that move.
@@ -94,12 +76,7 @@ proof fn sure_after_move(
   rest = text[move.text.size..]
   prove every path: Chars { rest.is_prefix_of(text_along(plain, move.next, path.chars)) } by {
     sure_along(plain, state, text, [key] + path.chars)
-    prove ([key] + path.chars)[1..] == path.chars
-    prove text_along(plain, state, [key] + path.chars)
-      == move.text + text_along(plain, move.next, path.chars)
   }
-
-  sure_is_known(plain, certain, move.next, rest)
 }
 
 // So nothing that's sure is lost when a state's text is cut back to what one move agrees with.
@@ -122,7 +99,6 @@ proof fn cut_misses_nothing(
   prove every text: Chars {
     if is_sure(plain, state, text.chars) { text.chars.is_prefix_of(cut[state]) }
   } by {
-    sure_is_known(plain, certain, state, text.chars)
     sure_after_move(plain, certain, state, key, text.chars)
   }
 }
@@ -138,8 +114,6 @@ proof fn shifted_text(
   require every at in 0..plain.size { is_shifted(plain[at], released[at], certain[at], certain) }
   claim text_along(plain, state, path) == certain[state] + text_along(released, state, path)
   decreases path.size
-
-  prove is_shifted(plain[state], released[state], certain[state], certain)
 
   key = path.first() else return
   move = plain[state].moves.get(key) else return
@@ -160,10 +134,7 @@ proof fn nothing_is_left(plain: [State], released: [State], certain: [List<Char>
     longer = certain[state] + text.chars
     prove every path: Chars { longer.is_prefix_of(text_along(plain, state, path.chars)) } by {
       shifted_text(plain, released, certain, state, path.chars)
-      sure_along(released, state, text.chars, path.chars)
     }
-
-    sure_is_known(plain, certain, state, longer)
   }
 }
 
@@ -206,9 +177,5 @@ proof fn certain_is_committed(state_table: Table, keys: [Char], text: [Char]) {
   rest = Chars { chars: text[committed.size..] }
   prove every path: Chars {
     rest.chars.is_prefix_of(text_along(state_table.states, state, path.chars))
-  } by {
-    certain_along(state_table, keys, text, path.chars)
   }
-
-  prove is_sure(state_table.states, state, rest.chars)
 }

@@ -55,26 +55,16 @@ spec fn repeats(open: [Search], search: Search) -> Bool {
 proof fn decided_outside(trie: Trie, node: Int, key: Char) {
   require 0 <= node < trie.nodes.size, not trie.nodes[node].children.has(key)
   claim is_decided(trie.rules, trie.nodes[node].keys + [key])
-
-  prove every longer, _ in trie.rules {
-    not (trie.nodes[node].keys + [key]).is_prefix_of(longer)
-  } by {
-    no_rule_beyond(trie, node, key, longer)
-  }
 }
 
 proof fn ends_sooner(rules: Rules, keys: [Char], later: [Char], steps: Steps) {
   require precedes(rules, keys, later), ends_within(rules, keys, steps.count)
   claim ends_within(rules, later, steps.count - 1)
-
-  unfold precedes(rules, keys, later)
 }
 
 proof fn precedes_with(rules: Rules, keys: [Char], later: [Char], rest: Chars) {
   require always_precedes(rules, keys, later)
   claim precedes(rules, keys + rest.chars, later + rest.chars)
-
-  unfold always_precedes(rules, keys, later)
 }
 
 proof fn one_match_on(rules: Rules, keys: [Char], later: [Char]) {
@@ -85,13 +75,8 @@ proof fn one_match_on(rules: Rules, keys: [Char], later: [Char]) {
   prove every steps: Steps {
     if ends_within(rules, keys, steps.count) { ends_within(rules, left, steps.count - 1) }
   } by {
-    if keys != later {
-      ends_sooner(rules, keys, later, steps)
-      meaning.ends_within_more(rules, left, steps.count - 2)
-    }
+    if keys != later { meaning.ends_within_more(rules, left, steps.count - 2) }
   }
-
-  unfold precedes(rules, keys, left)
 }
 
 proof fn one_decided_match_on(rules: Rules, keys: [Char], later: [Char]) {
@@ -100,12 +85,9 @@ proof fn one_decided_match_on(rules: Rules, keys: [Char], later: [Char]) {
 
   left = left_over(rules, later)
   prove every rest: Chars { precedes(rules, keys + rest.chars, left + rest.chars) } by {
-    if keys != later { precedes_with(rules, keys, later, rest) }
     meaning.stays_decided(rules, later, rest.chars)
     one_match_on(rules, keys + rest.chars, later + rest.chars)
   }
-
-  unfold always_precedes(rules, keys, left)
 }
 
 proof fn leads_on(trie: Trie, earlier: Search, search: Search, input: [Char]) {
@@ -118,15 +100,10 @@ proof fn leads_on(trie: Trie, earlier: Search, search: Search, input: [Char]) {
     return
   }
 
-  seen = trie.seen(search.stop)
   front = input[..input.size + 1 - earlier.unseen]
   unseen = input[front.size..]
-  prove front == seen + front[seen.size..] and input == front + unseen
-  meaning.stays_decided(trie.rules, seen, front[seen.size..])
   meaning.stays_decided(trie.rules, front, unseen)
   one_decided_match_on(trie.rules, trie.seen(earlier.stop), front)
-  left = left_over(trie.rules, input)
-  prove left[..left.size + 1 - earlier.unseen] == left_over(trie.rules, front)
 }
 
 proof fn all_lead_on(trie: Trie, before: [Search], open: [Search], search: Search, input: [Char]) {
@@ -144,7 +121,6 @@ proof fn circle_never_ends(rules: Rules, keys: [Char], steps: Int) {
   decreases max(steps + 1, 0)
 
   if not ends_within(rules, keys, steps) { return }
-  ends_sooner(rules, keys, keys, Steps { count: steps })
   circle_never_ends(rules, keys, steps - 1)
 }
 
@@ -168,14 +144,12 @@ proof fn repeat_never_ends(trie: Trie, open: [Search], search: Search, input: [C
 
   earlier =
     open.first_where(each => each.stop == search.stop and each.unseen <= search.unseen) else return
-  prove trie.has_led(earlier, input)
   seen = trie.seen(search.stop)
   prove every steps: Steps { not ends_within(trie.rules, input, steps.count) } by {
     if search.stop.next_key is none {
       circle_never_ends(trie.rules, input, steps.count)
     } else {
       front = input[..input.size + 1 - earlier.unseen]
-      prove front == seen + front[seen.size..] and input == seen + input[seen.size..]
       spiral_never_ends(trie.rules, seen, front[seen.size..], input[seen.size..], steps.count)
     }
   }

@@ -53,20 +53,7 @@ proof fn stays_linked(before: [Node], after: [Node], parent: Int, key: Char) {
   claim is_linked(after)
 
   added = before[parent].keys + [key]
-  prove every node in before { not added.is_prefix_of(node.keys) } by {
-    prove if added.is_prefix_of(node.keys) {
-      before[parent].keys.is_prefix_of(node.keys) and node.keys[before[parent].keys.size] == key
-    }
-  }
-
-  prove every at, node in before {
-    if node.keys.size < added.size and node.keys.is_prefix_of(added) {
-      after[at].children.has(added[node.keys.size])
-    }
-  } by {
-    prove node.keys.is_prefix_of(before[parent].keys)
-    prove if node.keys.size == before[parent].keys.size { node.keys == before[parent].keys }
-  }
+  prove every node in before { not added.is_prefix_of(node.keys) }
 
   prove links_are_right(after)
   prove has_every_link(after)
@@ -79,41 +66,14 @@ spec fn Trie.is_longest(self, found: Size?, keys: [Char]) -> Bool {
   size > 0 and node < @nodes.size and @nodes[node].keys == keys[..size]
 }
 
-proof fn one_key_further(trie: Trie, node: Int, longest: Size?, key: Char) {
-  require 0 <= node < trie.nodes.size, trie.is_longest(longest, trie.nodes[node].keys)
-  claim if trie.nodes[node].children.get(key) is some(child) {
-    child < trie.nodes.size
-      and trie.nodes[child].keys == trie.nodes[node].keys + [key]
-      and trie.is_longest(
-        if trie.nodes[child].rule is none { longest } else { some(child) },
-        trie.nodes[child].keys,
-      )
-  }
-
-  prove (trie.nodes[node].keys + [key])[..trie.nodes[node].keys.size] == trie.nodes[node].keys
-}
-
-// No rule begins with keys that lead out of the trie.
-proof fn no_rule_beyond(trie: Trie, node: Int, key: Char, keys: [Char]) {
-  require 0 <= node < trie.nodes.size, not trie.nodes[node].children.has(key)
-  require (trie.nodes[node].keys + [key]).is_prefix_of(keys)
-  claim not meaning.has_rule(trie.rules, keys)
-
-  prove trie.nodes[node].keys.is_prefix_of(keys) and keys[trie.nodes[node].keys.size] == key
-  prove every other in trie.nodes { other.keys != keys }
-}
-
 proof fn nothing_further(trie: Trie, node: Int, longest: Size?, key: Char, keys: [Char]) {
   require 0 <= node < trie.nodes.size, not trie.nodes[node].children.has(key)
   require (trie.nodes[node].keys + [key]).is_prefix_of(keys)
   require trie.is_longest(longest, trie.nodes[node].keys)
   claim trie.is_longest(longest, keys)
 
-  no_rule_beyond(trie, node, key, keys)
   earlier = keys[..keys.size - 1]
   if earlier.size > trie.nodes[node].keys.size {
     nothing_further(trie, node, longest, key, earlier)
-  } else {
-    prove earlier == trie.nodes[node].keys
   }
 }

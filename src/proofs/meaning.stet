@@ -17,8 +17,6 @@ pub proof fn stays_decided(rules: Rules, keys: [Char], more: [Char]) {
   earlier = more[..more.size - 1]
   stays_decided(rules, keys, earlier)
   prove keys + earlier + [key] == keys + more
-  prove keys.is_prefix_of(keys + more)
-  same_match(rules, keys + earlier, key)
 }
 
 pub proof fn ends_within_more(rules: Rules, keys: [Char], steps: Int) {
@@ -62,11 +60,9 @@ pub proof fn every_typing_ends(rules: Rules, keys: [Char]) {
   require every matched, _ in rules { ends(rules, matched) }
   claim ends(rules, keys)
 
-  ends_as_the_rest_does(rules, keys)
   key = keys.last() else return
   earlier = keys[..keys.size - 1]
   every_typing_ends(rules, earlier)
-  prove earlier + [key] == keys
   prove every steps: Steps {
     if ends_within(rules, earlier, steps.count) { ends(rules, keys) }
   } by {
@@ -87,7 +83,6 @@ proof fn one_more_key_ends(rules: Rules, keys: [Char], key: Char, steps: Int) {
     ends_as_the_rest_does(rules, [])
     prove left_over(rules, keys + [key]) == []
   } else {
-    same_match(rules, keys, key)
     one_more_key_ends(rules, left_over(rules, keys), key, steps - 1)
   }
 }
@@ -102,10 +97,6 @@ proof fn none_lost_within(rules: Rules, keys: [Char], key: Char, steps: Int) {
   decreases steps
 
   if keys.is_empty() { return }
-  size = max(longest(rules, keys), 1)
-  prove keys == keys[..size] + keys[size..]
-  prove keys.count_of(key)
-    <= first_text(rules, keys).count_of(key) + left_over(rules, keys).count_of(key)
   none_lost_within(rules, left_over(rules, keys), key, steps - 1)
 }
 
@@ -134,15 +125,7 @@ proof fn match_stops_at(rules: Rules, before: [Char], key: Char, after: [Char]) 
   require every matched, _ in rules { not matched.has(key) }
   claim longest(rules, before + [key] + after) == longest(rules, before)
 
-  keys = before + [key] + after
-  prove keys[before.size] == key and keys.has(key)
-  prove not has_rule(rules, keys)
-  if after.is_empty() {
-    prove keys[..keys.size - 1] == before
-  } else {
-    prove keys[..keys.size - 1] == before + [key] + after[..after.size - 1]
-    match_stops_at(rules, before, key, after[..after.size - 1])
-  }
+  if after.size > 0 { match_stops_at(rules, before, key, after[..after.size - 1]) }
 }
 
 proof fn in_place_within(
@@ -160,20 +143,12 @@ proof fn in_place_within(
 
   keys = before + [key] + after
   match_stops_at(rules, before, key, after)
-  prove keys[..longest(rules, keys)] == before[..longest(rules, before)]
   if before.is_empty() {
-    prove first_text(rules, keys) == [key] and left_over(rules, keys) == after
     makes_one_more(rules, keys, text_after)
-    prove text_within(rules, before, steps) + [key] + text_after
-      == first_text(rules, keys) + text_after
   } else {
     left = left_over(rules, before)
-    prove first_text(rules, keys) == first_text(rules, before)
-    prove left_over(rules, keys) == left + [key] + after
     in_place_within(rules, left, key, after, text_after, steps - 1)
     rest_text = text_within(rules, left, steps - 1) + [key] + text_after
     makes_one_more(rules, keys, rest_text)
-    prove text_within(rules, before, steps) + [key] + text_after
-      == first_text(rules, keys) + rest_text
   }
 }
