@@ -9,11 +9,14 @@
 
 ## What must always hold
 1. The longest rule that matches what I typed wins.
-2. My rule replaces the shared rule for the same keys, and leaves the other shared rules alone.
+2. My rule replaces the shared rule for the same keys, and leaves the other shared rules alone. Among
+   any number of files, the last that has a rule for those keys wins.
 3. No key that I type is lost, even if a partial match fails or I stop in the middle of one.
 4. Committed text is never taken back, whatever I type next.
 5. A character is committed as soon as nothing that I could type next would change it.
 6. Rules that could feed keys back forever are rejected, and no others are rejected as a loop.
+7. After each key, `replay` shows what's committed, what would be added if I stopped there, and the
+   keys that are still waiting for a longer match.
 
 ## Other rules that a user would notice
 - A key is one Unicode code point, and so is a character that's committed. Case matters, and nothing
