@@ -50,6 +50,14 @@ test "among three files in any order, each rule comes from the last that has one
   })
 }
 
+test "a personal file whose lines end in CR still replaces the shared rules" with scenarios {
+  with_tool(() => {
+    write_file("mine", "# My rules.\rna -> ナ\rta -> タ\r")
+    expect run_command("compile office mine -o table") == CommandResult {}
+    expect run_command("replay table --final nata").stdout == "ナタ\n"
+  })
+}
+
 test "a mistake is reported even if a later file replaces that rule" with scenarios {
   with_tool(() => {
     write_file("first", "na -> 1\nna -> 2\n")
