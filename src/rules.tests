@@ -43,3 +43,56 @@ test "a personal rule replaces the whole shared rule for its keys, and no other"
   expect listed(overlay(office, mine))
     == ["office:1 k -> K", "mine:1 kk -> ッ", "office:3 kka -> X", "mine:2 z -> Z"]
 }
+
+// Unicode's mandatory line breaks.
+table LineEnd | text: Str {
+  lf          | "\n"
+  cr_lf       | "\r\n"
+  cr          | "\r"
+  vt          | "\u{b}"
+  ff          | "\u{c}"
+  nel         | "\u{85}"
+  line        | "\u{2028}"
+  paragraph   | "\u{2029}"
+}
+
+type Content = nothing | rule(Keys, text: List<Char>, kept: List<Char>) | nonsense
+data WrittenLine { content: Content, has_comment: Bool, end: LineEnd }
+
+// A rule file, with what should be read from it.
+data Draft {
+  source: Text = "",
+  line_count: Int = 0,
+  rules: Rules = Map(),
+  bad_lines: List<Int> = [],
+}
+
+fn Draft.add(edit self, line: WrittenLine) {
+  place = Place { file: "f", line: @line_count + 1 }
+  match line.content {
+    :nothing => {}
+    :rule(keys, text, kept) => {
+      rule = Rule { text, kept, place }
+      @source.add(spell(keys, rule))
+      if @rules.has(keys) { @bad_lines.push(place.line) } else { @rules[keys] = rule }
+    }
+    :nonsense => {
+      @source.add("nonsense")
+      @bad_lines.push(place.line)
+    }
+  }
+
+  if line.has_comment { @source.add(" # not -> this") }
+
+  // An LF straight after a CR only finishes the line before.
+  if not (line.end is :lf and @source.ends_with("\r")) { @line_count += 1 }
+  @source.add(line.end.text)
+}
+
+test "each line gives the rule or the mistake that was written on it" (lines: List<WrittenLine>) {
+  var draft = Draft {}
+  for line in lines { draft.add(line) }
+  layer = parse("f", draft.source)
+  expect layer.rules == draft.rules
+  expect layer.mistakes.map(mistake => mistake.place.line) == draft.bad_lines
+}
