@@ -27,10 +27,12 @@
 - Loops are looked for after layering, so a personal rule can make one or mend one. A loop counts
   even if the right next key would avoid it.
 - A personal rule can't delete a shared one. `x -> x` makes a key type itself.
-- Any Unicode white space separates a rule's words, including the full-width space.
+- A line of a rule file ends at any Unicode line break: LF, CR LF, CR, VT, FF, NEL, U+2028 or U+2029.
+  So a word can only hold one as an escape. Any other white space separates a rule's words,
+  including the full-width space.
 - The same rules give the same table, byte for byte, in whatever order their lines come.
 - A compile that fails leaves the old table alone, and `--out` can't name one of its rule files.
-- Each sample starts afresh. The end of a line of input ends its sample, and isn't a key.
+- Each sample starts afresh. In standard input, LF or CR LF ends a sample, and isn't a key.
 - `show` and `replay` write keys and text as a rule file would, so spaces and control characters can
   be seen. `replay --final` prints the text as it is.
 - There's no limit on size. A table holds its text in full, so rules that are written to double

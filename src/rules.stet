@@ -36,7 +36,7 @@ fn LineError.message(self) -> Text {
 // Reads a rule file, which has at most one rule on each line. `file` names it in messages.
 pub fn parse(file: Str, source: [u8]) -> Layer {
   var layer = Layer { rules: Map(), mistakes: [] }
-  lines = (source.strip_prefix("\u{feff}") else source).split('\n').list()
+  lines = split_lines(source.strip_prefix("\u{feff}") else source)
   for index, line in lines {
     place = Place { file, line: index + 1 }
     add_line(edit layer.rules, line, place) catch error {
@@ -45,6 +45,36 @@ pub fn parse(file: Str, source: [u8]) -> Layer {
   }
 
   layer
+}
+
+// These are all of Unicode's. If one were left out, a comment would hide the rules that follow it.
+// CR LF comes before CR, so that it counts as one.
+const line_breaks: List<Text> = [
+  "\r\n",
+  "\n",
+  "\r",
+  "\u{b}",
+  "\u{c}",
+  "\u{85}",
+  "\u{2028}",
+  "\u{2029}",
+]
+
+// This works on bytes, so that a line that isn't UTF-8 doesn't hide the mistakes in the others.
+fn split_lines(source: [u8]) -> List<[u8]> {
+  var lines = List<[u8]>(), line_start = 0, at = 0
+  while at < source.size {
+    if line_breaks.first_where(ending => source[at..].starts_with(ending)) is some(line_break) {
+      lines.push(source[line_start..at])
+      at += line_break.size
+      line_start = at
+    } else {
+      at += 1
+    }
+  }
+
+  lines.push(source[line_start..])
+  lines
 }
 
 fn add_line(edit rules: Rules, line: [u8], place: Place) {
