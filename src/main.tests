@@ -58,6 +58,14 @@ test "a personal file whose lines end in CR still replaces the shared rules" wit
   })
 }
 
+test "joined files that each have a byte order mark keep all their rules" with scenarios {
+  with_tool(() => {
+    write_file("mine", "\u{feff}na -> ナ\r\n" + "\u{feff}ta -> タ\r\n")
+    expect run_command("compile office mine -o table") == CommandResult {}
+    expect run_command("replay table --final nata").stdout == "ナタ\n"
+  })
+}
+
 test "a mistake is reported even if a later file replaces that rule" with scenarios {
   with_tool(() => {
     write_file("first", "na -> 1\nna -> 2\n")
