@@ -89,10 +89,26 @@ fn Draft.add(edit self, line: WrittenLine) {
   @source.add(line.end.text)
 }
 
+fn Draft.expect_to_read_back(self) {
+  layer = parse("f", @source)
+  expect layer.rules == @rules
+  expect layer.mistakes.map(mistake => mistake.place.line) == @bad_lines
+}
+
 test "each line gives the rule or the mistake that was written on it" (lines: List<WrittenLine>) {
   var draft = Draft {}
   for line in lines { draft.add(line) }
-  layer = parse("f", draft.source)
-  expect layer.rules == draft.rules
-  expect layer.mistakes.map(mistake => mistake.place.line) == draft.bad_lines
+  draft.expect_to_read_back()
+}
+
+data WrittenFile { has_byte_order_mark: Bool, lines: List<WrittenLine> }
+
+test "files that are joined give what was written in each of them" (files: List<WrittenFile>) {
+  var draft = Draft {}
+  for file in files {
+    if file.has_byte_order_mark { draft.source.add("\u{feff}") }
+    for line in file.lines { draft.add(line) }
+  }
+
+  draft.expect_to_read_back()
 }
