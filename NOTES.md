@@ -29,7 +29,7 @@
 - A personal rule can't delete a shared one. `x -> x` makes a key type itself.
 - A line of a rule file ends at any Unicode line break: LF, CR LF, CR, VT, FF, NEL, U+2028 or U+2029.
   So a word can only hold one as an escape. Any other white space separates a rule's words,
-  including the full-width space.
+  including the full-width space. So does a byte order mark outside quotes, so files can be joined.
 - The same rules give the same table, byte for byte, in whatever order their lines come.
 - A compile that fails leaves the old table alone, and `--out` can't name one of its rule files.
 - Each sample starts afresh. In standard input, LF or CR LF ends a sample, and isn't a key.

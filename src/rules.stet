@@ -36,8 +36,7 @@ fn LineError.message(self) -> Text {
 // Reads a rule file, which has at most one rule on each line. `file` names it in messages.
 pub fn parse(file: Str, source: [u8]) -> Layer {
   var layer = Layer { rules: Map(), mistakes: [] }
-  lines = split_lines(source.strip_prefix("\u{feff}") else source)
-  for index, line in lines {
+  for index, line in split_lines(source) {
     place = Place { file, line: index + 1 }
     add_line(edit layer.rules, line, place) catch error {
       layer.mistakes.push(Mistake { place, message: error.message() })

@@ -16,17 +16,21 @@ pub table WordError | message: Str {
 pub fn split(line: Str) -> List<Word> {
   var scanner = scan.new(line), words = List<Word>()
   loop {
-    _ = scanner.eat_chars_while(c => c.is_space())
+    _ = scanner.eat_chars_while(is_gap)
     match scanner.peek() {
       none | some('#') => return words
       some('"') => words.push(Word { chars: read_quoted(edit scanner), is_quoted: true })
       some(_) => {
-        bare = scanner.eat_chars_while(c => not c.is_space())
+        bare = scanner.eat_chars_while(c => not is_gap(c))
         words.push(Word { chars: bare.char_list(), is_quoted: false })
       }
     }
   }
 }
+
+// A byte order mark counts as white space. Joining files leaves one in the middle, where it would
+// otherwise be an invisible key.
+fn is_gap(c: Char) -> Bool { c.is_space() or c == '\u{feff}' }
 
 fn read_quoted(edit scanner: scan.Scanner) -> List<Char> {
   start = scanner.offset()
@@ -37,7 +41,7 @@ fn read_quoted(edit scanner: scan.Scanner) -> List<Char> {
   }
 
   text = json.decode_strict<Text>(scanner.text_since(start)) catch _ { fail WordError.bad_escape }
-  if scanner.peek() is some(next) and not next.is_space() { fail WordError.text_after_quote }
+  if scanner.peek() is some(next) and not is_gap(next) { fail WordError.text_after_quote }
   text.char_list()
 }
 

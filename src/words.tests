@@ -2,6 +2,8 @@ fn texts(line: Str) -> List<Text> { split(line).map(word => Text.from_chars(word
 
 expect texts("  ka\t->  か ") == ["ka", "->", "か"]
 expect texts("ka\u{3000}->\u{3000}か\u{3000}") == ["ka", "->", "か"]
+expect texts("\u{feff}ka -> か\u{feff}") == ["ka", "->", "か"]
+expect texts("\"\u{feff}\"\u{feff}") == ["\u{feff}"]
 expect texts(`a# b" \c # a "comment`) == ["a#", `b"`, `\c`]
 expect texts(`"" "a b" "\"u" "#" "\u0301\\"`) == ["", "a b", `"u`, "#", "\u{301}\\"]
 expect split(`"u -> ü`) fails WordError.unclosed_quote
@@ -22,6 +24,7 @@ test spelled {
   "#"          => `"#"`
   "\t\n\u{1b}" => `"\t\n\u001b"`
   "\u{3000}"   => `"\u3000"`
+  "\u{feff}"   => `"\ufeff"`
   "\u{f0000}"  => `"\udb80\udc00"`
 }
 
