@@ -175,6 +175,18 @@ test "show lists each state's moves and fallback" with scenarios {
   })
 }
 
+test "a rule that types a whole letter doesn't widen show's other rows" with scenarios {
+  letter = "いつもお世話になっております。".repeat(100)
+  with_tool(() => {
+    write_file("mine", "@ -> {letter}\n")
+    expect run_command("compile office -o plain") == CommandResult {}
+    expect run_command("compile office mine -o table") == CommandResult {}
+    listed = run_command("show table").stdout
+    expect listed.replace("0      \"\"            @             {letter}  0\n", "")
+      == run_command("show plain").stdout
+  })
+}
+
 test "a file that isn't a table is refused" with scenarios {
   command = each("replay office na", "show office")
   with_tool(() => {
