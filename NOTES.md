@@ -35,5 +35,7 @@
 - Each sample starts afresh. In standard input, LF or CR LF ends a sample, and isn't a key.
 - `show` and `replay` write keys and text as a rule file would, so spaces and control characters can
   be seen. `replay --final` prints the text as it is.
+- `show` lines up cells of up to 40 columns. A wider one is listed in full, and only moves the rest
+  of its own row.
 - There's no limit on size. A table holds its text in full, so rules that are written to double
   their kept keys dozens of times over can use up the memory.

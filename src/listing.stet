@@ -21,5 +21,26 @@ pub fn text(state_table: Table) -> Text {
     }
   }
 
-  unicode.format_table(rows, [])
+  line_up(rows)
+}
+
+// A wider cell, such as a form letter, pushes along the rest of its own row and no other.
+const max_column_width = 40
+
+fn line_up(rows: [List<Text>]) -> Text {
+  var widths = [0; 5], lines = ""
+  for row in rows {
+    for column, cell in row {
+      width = unicode.display_width(cell)
+      if width <= max_column_width { widths[column] = max(widths[column], width) }
+    }
+  }
+
+  for row in rows {
+    var line = ""
+    for column, cell in row { line.add("{unicode.pad_end(cell, widths[column])}  ") }
+    lines.add("{line.trim_end()}\n")
+  }
+
+  lines
 }
