@@ -3,9 +3,20 @@
 ## Open questions
 - **How does a typist switch language?** SPEC.md gives no key for it. Each language is compiled to
   a table of its own, and switching means choosing another table. Languages whose keys don't clash
-  can be layered into one.
+  can be layered into one. The examples do clash: with Vietnamese over kana, `Vieejt` gives `Vいệt`.
 - **May a rule keep more than one key?** SPEC.md says "a key". A rule may keep any number, and they
   needn't be keys that it matched, because Vietnamese needs that: `aa` keeps `â` for a tone.
+- **Should `# -> ＃` be reported?** It's a comment, so the compile succeeds without that rule, and
+  the typist has to know to write `"#" -> ＃`. Reporting it would refuse comments that begin `# ->`.
+- **Should an invisible character in a rule's keys be reported?** A zero-width space that's pasted
+  from a web page is a key like any other, so that rule never applies. It could need quotes.
+- **Should `--out` only replace a table?** It replaces any file but the rules being compiled. So
+  `compile -o *.rules`, with the table's name forgotten, destroys the first rule file.
+- **Should there be a limit on kept keys?** Forty rules that each keep two of the next one's key use
+  up the memory, and a loop elsewhere in those rules may go unreported. The old table is left alone.
+  A limit would give a quick message, but would refuse some rules that do end.
+- **Should a table that was edited by hand be refused?** `show` and `replay` accept any that's well
+  formed, even one that loses keys. A checksum would stop that, but also stop other tools' tables.
 
 ## What must always hold
 1. The longest rule that matches what I typed wins.
@@ -37,5 +48,5 @@
   be seen. `replay --final` prints the text as it is.
 - `show` lines up cells of up to 40 columns. A wider one is listed in full, and only moves the rest
   of its own row.
-- There's no limit on size. A table holds its text in full, so rules that are written to double
-  their kept keys dozens of times over can use up the memory.
+- There's no limit on size. A table holds its text in full, and a dictionary of 100,000 romaji words
+  over kana.rules makes one of 160 MB, which takes 1 GB of memory to compile or replay.
