@@ -118,6 +118,27 @@ test "files that can't be used" with scenarios {
   })
 }
 
+fn refusal(name: Str) -> CommandResult {
+  CommandResult {
+    exit_code: 2,
+    stderr: "keytable: {name} isn't a table; remove it if it should be replaced\n",
+  }
+}
+
+test "forgetting the table's name doesn't destroy the first rule file" with scenarios {
+  with_tool(() => {
+    write_file("european.rules", "'e -> é\n")
+    write_file("kana.rules", "ka -> か\n")
+    result = run_command("compile -o european.rules kana.rules")
+    expect read_file("european.rules") == "'e -> é\n"
+    expect result == refusal("european.rules")
+    expect run_command("compile european.rules").stdout
+      == `{"states":[{"pending":"","fallback":"","moves":{"'":{"text":"","next":1}}},`
+        + `{"pending":"'","fallback":"'","moves":{"e":{"text":"é","next":0}}}]}`
+        + "\n"
+  })
+}
+
 test "whatever fails, the saved table is the old one or the new one" with scenarios {
   with_tool(() => {
     expect run_command("compile office -o table") == CommandResult {}
