@@ -38,6 +38,28 @@ CompileOptions is cli.Cli { out as "-o --out TABLE" }
 // The ways that a run can fail. Each holds the message for the user.
 type Failure = rejected(List<Text>) | bad_input(Text) | write_failed(Text)
 
+// No file is saved over unless it has just been read, and found to be empty or a table.
+claim before io.save_or_print(out, _) {
+  if out is some(path) {
+    is_standard_stream(path) or is_no_file(path) or holds_at_most_a_table(path)
+  }
+}
+
+claim never uses files except [files.read, io.save_or_print]
+
+// These are only ever added to, even if the shell has sent them to a file.
+fn is_standard_stream(path: Path) -> Bool {
+  path.display() is "/dev/stdout" | "/dev/stderr" | "/dev/fd/1" | "/dev/fd/2"
+}
+
+spec fn is_no_file(path: Path) -> Bool {
+  last io.stat(path) returned found and found?.kind is not some(:file | :unknown)
+}
+
+spec fn holds_at_most_a_table(path: Path) -> Bool {
+  last io.read(path) returned held and (held.is_empty() or last table_file.decode(held) returned _)
+}
+
 fn read_bytes(file: cli.File) -> List<u8> {
   io.reader(file.path()).read_all() catch error { fail Failure.bad_input("{error}") }
 }

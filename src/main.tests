@@ -1,4 +1,5 @@
 // These tests run the real main on a simulated machine.
+import file_details
 import random
 import server/scenarios { CommandResult, check_all_or_nothing, read_file, run_command, write_file }
 import ./model { ModelRule, Progress }
@@ -136,6 +137,56 @@ test "forgetting the table's name doesn't destroy the first rule file" with scen
       == `{"states":[{"pending":"","fallback":"","moves":{"'":{"text":"","next":1}}},`
         + `{"pending":"'","fallback":"'","moves":{"e":{"text":"é","next":0}}}]}`
         + "\n"
+  })
+}
+
+const edited_table =
+  `{ "states": [{"pending":"","fallback":"","moves":{"x":{"text":"y","next":0}}}] }`
+
+// What's already in the file that --out names.
+type Contents =
+  | empty
+  | any_bytes(List<u8>)
+  | table_between(before: Text, after: Text)
+  | table_cut(at: u8)
+  | table_with_byte(at: u8, byte: u8)
+  | table_with_next(next: u8)
+
+fn Contents.bytes(self) -> List<u8> {
+  whole = edited_table.bytes
+  match self {
+    :empty => []
+    :any_bytes(bytes) => bytes
+    :table_between(before, after) => concat([before, whole, after])
+    :table_cut(at) => copy whole.first_items(at)
+    :table_with_byte(at, byte) => {
+      var changed: List<u8> = copy whole
+      changed[at % whole.size] = byte
+      changed
+    }
+    :table_with_next(next) => copy edited_table.replace("0", "{next}").bytes
+  }
+}
+
+fn all_files() -> Map<Text, List<u8>> { scenarios.main_host().edit_disk(disk => disk.files) }
+
+test "--out replaces a file if it's empty or `show` accepts it, and else nothing changes" (
+  contents: Contents,
+  out_is_link: Bool,
+) with scenarios {
+  out = if out_is_link { "link" } else { "old" }
+  with_tool(() => {
+    write_file("old", contents.bytes())
+    file_details.make_symlink("old", "link")
+    var expected = all_files()
+    if contents.bytes().is_empty() or run_command("show old").exit_code == 0 {
+      expected["old"] = copy run_command("compile office").stdout.bytes
+      expect run_command("compile office -o {out}") == CommandResult {}
+    } else {
+      expect run_command("compile office -o {out}") == refusal(out)
+    }
+
+    expect all_files() == expected
   })
 }
 
