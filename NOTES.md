@@ -10,8 +10,6 @@
   the typist has to know to write `"#" -> ＃`. Reporting it would refuse comments that begin `# ->`.
 - **Should an invisible character in a rule's keys be reported?** A zero-width space that's pasted
   from a web page is a key like any other, so that rule never applies. It could need quotes.
-- **Should `--out` only replace a table?** It replaces any file but the rules being compiled. So
-  `compile -o *.rules`, with the table's name forgotten, destroys the first rule file.
 - **Should there be a limit on kept keys?** Forty rules that each keep two of the next one's key use
   up the memory, and a loop elsewhere in those rules may go unreported. The old table is left alone.
   A limit would give a quick message, but would refuse some rules that do end.
@@ -28,6 +26,8 @@
 6. Rules that could feed keys back forever are rejected, and no others are rejected as a loop.
 7. After each key, `replay` shows what's committed, what would be added if I stopped there, and the
    keys that are still waiting for a longer match.
+8. A compile never destroys a file that holds anything but a table.
+9. A compile that's refused changes no file.
 
 ## Other rules that a user would notice
 - A key is one Unicode code point, and so is a character that's committed. Case matters, and nothing
@@ -42,7 +42,12 @@
   So a word can only hold one as an escape. Any other white space separates a rule's words,
   including the full-width space. So does a byte order mark outside quotes, so files can be joined.
 - The same rules give the same table, byte for byte, in whatever order their lines come.
-- A compile that fails leaves the old table alone, and `--out` can't name one of its rule files.
+- `--out` can't name one of the rule files, even an empty one. That's reported after their mistakes
+  and before a loop. A file that isn't a table is reported after both.
+- The old file is looked at once, just before the save. It isn't locked, so what another program
+  writes to it between the two is lost.
+- /dev/stdout, /dev/stderr, /dev/fd/1 and /dev/fd/2 count as devices, even if the shell has sent them
+  to a file. The table is added to that file. Any other link is judged by the file that it leads to.
 - Each sample starts afresh. In standard input, LF or CR LF ends a sample, and isn't a key.
 - `show` and `replay` write keys and text as a rule file would, so spaces and control characters can
   be seen. `replay --final` prints the text as it is.

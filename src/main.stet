@@ -91,10 +91,29 @@ fn describe_loop(endless: matcher.Endless) -> List<Text> {
   [heading] + endless.cycle.map(((keys, rule)) => "{rule.place}: {rules.spell(keys, rule)}")
 }
 
-fn save_table(state_table: Table, out: Path?) {
-  io.save_or_print(out, add => add(table_file.encode(state_table))) catch error {
-    fail Failure.write_failed("{error}")
+fn is_table(source: [u8]) -> Bool {
+  _ = table_file.decode(source) catch _ { return false }
+  true
+}
+
+// Devices and pipes hold nothing that could be lost, and reading one might never end.
+fn may_overwrite(path: Path) -> Bool {
+  if is_standard_stream(path) or io.stat(path)?.kind is not some(:file | :unknown) { return true }
+  held = io.read(path)
+  held.is_empty() or is_table(held)
+}
+
+fn save_table(take state_table: Table, out: Path?) {
+  encoded = table_file.encode(state_table)
+  drop(state_table)  // This makes room to load the old one.
+  if out is some(path) {
+    is_allowed = may_overwrite(path) catch error { fail Failure.write_failed("{error}") }
+    if not is_allowed {
+      fail Failure.bad_input("{path} isn't a table; remove it if it should be replaced")
+    }
   }
+
+  io.save_or_print(out, add => add(encoded)) catch error { fail Failure.write_failed("{error}") }
 }
 
 fn run_compile(files: [cli.File], out: Path?) {

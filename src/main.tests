@@ -190,6 +190,53 @@ test "--out replaces a file if it's empty or `show` accepts it, and else nothing
   })
 }
 
+test "a table is replaced, even if it was written by hand" with scenarios {
+  with_tool(() => {
+    write_file("kana.rules", "ka -> か\n")
+    write_file("t.json", edited_table)
+    expect run_command("compile kana.rules -o t.json") == CommandResult {}
+    expect run_command("replay t.json --final kax") == CommandResult { stdout: "かx\n" }
+  })
+}
+
+test "a link that leads nowhere yet gets a new file" with scenarios {
+  with_tool(() => {
+    file_details.make_symlink("new", "link")
+    expect run_command("compile office -o link") == CommandResult {}
+    expect read_file("new") == run_command("compile office").stdout
+  })
+}
+
+test "a file that can be written but not read is left alone" with scenarios {
+  contents = each("", edited_table, office_rules)
+  with_tool(() => {
+    write_file("old", contents)
+    file_details.chmod("old", 0o200)
+    expect run_command("compile office -o old")
+      == CommandResult { exit_code: 3, stderr: "keytable: \"old\": access is denied\n" }
+    expect read_file("old") == contents
+  })
+}
+
+test "a mistake in the rules is reported before a file that isn't a table" with scenarios {
+  with_tool(() => {
+    write_file("bad", "b 2\n")
+    expect run_command("compile bad -o mine") == CommandResult {
+      exit_code: 1,
+      stderr: "keytable: bad:1: expected `KEYS -> TEXT`, or `KEYS -> TEXT keep KEYS`\n",
+    }
+
+    expect read_file("mine") == "na -> ナ\n"
+  })
+}
+
+test "two compiles at once don't refuse each other's table" with scenarios {
+  with_tool(() => {
+    if each(false, true) { write_file("table", edited_table) }
+    scenarios.check_concurrent("compile office -o table", "compile office mine -o table")
+  })
+}
+
 test "whatever fails, the saved table is the old one or the new one" with scenarios {
   with_tool(() => {
     expect run_command("compile office -o table") == CommandResult {}

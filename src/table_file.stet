@@ -32,7 +32,10 @@ pub fn decode(source: [u8]) -> Table {
     fail NotATable { reason: "{error}" }
   }
 
-  Table.from_states(saved.states.map(state => loaded_state(state)))
+  // Each saved state is dropped once it's loaded, so the table is never held twice.
+  var loaded = List<State>()
+  for state in take saved.states { loaded.push(loaded_state(state)) }
+  Table.from_states(loaded)
     else fail NotATable { reason: "it lacks an empty start state, or a state that a move leads to" }
 }
 
