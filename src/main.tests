@@ -67,6 +67,19 @@ test "joined files that each have a byte order mark keep all their rules" with s
   })
 }
 
+test "a rule for # that lacks its quotes is reported" with scenarios {
+  with_tool(() => {
+    write_file("marks.rules", "! -> ！\n  # -> ＃\n")
+    expect run_command("compile marks.rules -o table") == CommandResult {
+      exit_code: 1,
+      stderr: `keytable: marks.rules:2: # begins a comment (for the key # itself, write "#")`
+        + "\n",
+    }
+
+    expect read_file("table") is none
+  })
+}
+
 test "a mistake is reported even if a later file replaces that rule" with scenarios {
   with_tool(() => {
     write_file("first", "na -> 1\nna -> 2\n")
