@@ -112,3 +112,38 @@ test "files that are joined give what was written in each of them" (files: List<
 
   draft.expect_to_read_back()
 }
+
+table Gap         | text: Str {
+  space           | " "
+  tab             | "\t"
+  several         | " \t "
+  no_break        | "\u{a0}"
+  full_width      | "\u{3000}"
+  byte_order_mark | "\u{feff}"
+}
+
+test "a rule for any key on the keyboard, written without quotes, is read or reported" (
+  gap: Gap,
+  is_indented: Bool,
+  has_comment: Bool,
+) {
+  for code in u8('!')..=u8('~') {
+    key = Char(code)
+    var line = ["{key}", "->", "x"].join(gap.text)
+    if is_indented { line.insert(0, gap.text) }
+    if has_comment { line.add("{gap.text}# -> y") }
+    layer = parse("f", line)
+    if key is '"' | '#' {
+      expect layer.rules.is_empty() and layer.mistakes.size == 1
+    } else {
+      expect listed(layer.rules) == ["f:1 {key} -> x"] and layer.mistakes.is_empty()
+    }
+  }
+}
+
+test "a comment may hold anything, unless it begins as a rule for # would" (gap: Gap, rest: Text) {
+  start = each("# ka ->", "#ka ->", "#1 ->", "## ->", "# # ->", "#->", "# ->x", `# "->"`, `# "`)
+  one_line = Text.from_chars(rest.char_list().filter(c => not line_breaks.has("{c}")))
+  layer = parse("f", "{start} {one_line}".replace(" ", gap.text))
+  expect layer.rules.is_empty() and layer.mistakes.is_empty()
+}
