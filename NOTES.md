@@ -6,8 +6,6 @@
   can be layered into one. The examples do clash: with Vietnamese over kana, `Vieejt` gives `Vいệt`.
 - **May a rule keep more than one key?** SPEC.md says "a key". A rule may keep any number, and they
   needn't be keys that it matched, because Vietnamese needs that: `aa` keeps `â` for a tone.
-- **Should `# -> ＃` be reported?** It's a comment, so the compile succeeds without that rule, and
-  the typist has to know to write `"#" -> ＃`. Reporting it would refuse comments that begin `# ->`.
 - **Should an invisible character in a rule's keys be reported?** A zero-width space that's pasted
   from a web page is a key like any other, so that rule never applies. It could need quotes.
 - **Should there be a limit on kept keys?** Forty rules that each keep two of the next one's key use

@@ -21,12 +21,19 @@ pub data Mistake { place: Place, message: Text }
 // The rules of one file. It can only be used if it has no mistakes.
 pub data Layer { rules: Rules, mistakes: List<Mistake> }
 
-type LineError = not_utf8 | bad_word(words.WordError) | not_a_rule | no_keys | repeated(Place)
+type LineError =
+  | not_utf8
+  | bad_word(words.WordError)
+  | unquoted_hash
+  | not_a_rule
+  | no_keys
+  | repeated(Place)
 
 fn LineError.message(self) -> Text {
   match self {
     :not_utf8 => "the line isn't UTF-8"
     :bad_word(error) => error.message
+    :unquoted_hash => `# begins a comment (for the key # itself, write "#")`
     :not_a_rule => "expected `KEYS -> TEXT`, or `KEYS -> TEXT keep KEYS`"
     :no_keys => "a rule needs at least one key to match"
     :repeated(first) => "these keys already have a rule, on line {first.line}"
@@ -78,6 +85,7 @@ fn split_lines(source: [u8]) -> List<[u8]> {
 
 fn add_line(edit rules: Rules, line: [u8], place: Place) {
   source = line.utf8() else fail LineError.not_utf8
+  if words.begins_with(source, ["#", "->"]) { fail LineError.unquoted_hash }
   line_words = words.split(source) catch error { fail LineError.bad_word(error) }
   if line_words.is_empty() { return }
 

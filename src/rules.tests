@@ -22,6 +22,11 @@ test "a line of any other shape isn't a rule" {
   expect mistakes(line) == ["f:1 expected `KEYS -> TEXT`, or `KEYS -> TEXT keep KEYS`"]
 }
 
+test "a line that begins with # and an arrow is a mistake, whatever follows" {
+  line = each("# ->", "# -> ＃ keep x", `# -> "open`, "# -> see below")
+  expect mistakes(line) == [`f:1 # begins a comment (for the key # itself, write "#")`]
+}
+
 test "every mistake is reported, with its line" {
   source = concat(["a -> b\n\"\" -> b\n\"a\" -> c\n\"u -> ü\nka -> ", [0x82, 0xa9]])
   expect mistakes(source) == [

@@ -28,6 +28,17 @@ pub fn split(line: Str) -> List<Word> {
   }
 }
 
+// Whether these are the line's first words, exactly as they're written. It looks inside a comment.
+pub fn begins_with(line: Str, first_words: [Str]) -> Bool {
+  var scanner = scan.new(line)
+  for word in first_words {
+    _ = scanner.eat_chars_while(is_gap)
+    if scanner.eat_chars_while(c => not is_gap(c)) != word { return false }
+  }
+
+  true
+}
+
 // A byte order mark counts as white space. Joining files leaves one in the middle, where it would
 // otherwise be an invisible key.
 fn is_gap(c: Char) -> Bool { c.is_space() or c == '\u{feff}' }
