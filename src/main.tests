@@ -80,6 +80,21 @@ test "a rule for # that lacks its quotes is reported" with scenarios {
   })
 }
 
+test "an invisible character that's pasted into keys or kept keys is reported" with scenarios {
+  advice = "in keys that aren't quoted (remove it, or quote the word)"
+  with_tool(() => {
+    write_file("pasted.rules", "k\u{200b}a -> か\n")
+    write_file("kept.rules", "tt -> っ keep t\u{ad}\n")
+    expect run_command("compile pasted.rules kept.rules -o table") == CommandResult {
+      exit_code: 1,
+      stderr: "keytable: pasted.rules:1: unprintable U+200B {advice}\n"
+        + "keytable: kept.rules:1: unprintable U+00AD {advice}\n",
+    }
+
+    expect read_file("table") is none
+  })
+}
+
 test "a mistake is reported even if a later file replaces that rule" with scenarios {
   with_tool(() => {
     write_file("first", "na -> 1\nna -> 2\n")
