@@ -1,3 +1,5 @@
+import json
+
 fn listed(rules: Rules) -> List<Text> {
   rules.map((keys, rule) => "{rule.place} {spell(keys, rule)}")
 }
@@ -151,4 +153,44 @@ test "a comment may hold anything, unless it begins as a rule for # would" (gap:
   one_line = Text.from_chars(rest.char_list().filter(c => not line_breaks.has("{c}")))
   layer = parse("f", "{start} {one_line}".replace(" ", gap.text))
   expect layer.rules.is_empty() and layer.mistakes.is_empty()
+}
+
+type WordChar = Char where not it.is_space() and it != '\u{feff}'
+
+// Some of each kind: format characters, controls, private use, unassigned, and plain ones.
+const pasted_chars = "\u{200b}\u{200d}\u{ad}\u{202e}\u{e0067}\0\u{7f}\u{e000}\u{10ffff}か\u{301}"
+
+type PastedChar = listed(u8) | other(WordChar)
+data PastedWord { chars: List<PastedChar>, is_quoted: Bool }
+
+// The first letter keeps it from being empty, a comment or a quotation.
+fn PastedWord.meant(self) -> List<Char> {
+  choices = pasted_chars.char_list()
+  "a".char_list() + @chars.map(pasted => match pasted {
+    :listed(at) => choices[at % choices.size]
+    :other(c) => c
+  })
+}
+
+fn PastedWord.written(self) -> Text {
+  text = Text.from_chars(@meant())
+  if @is_quoted { json.quote(text) } else { text }
+}
+
+test "a rule is read as written, unless its bare keys have a character that `show` would escape" (
+  keys: PastedWord,
+  text: PastedWord,
+  kept: PastedWord,
+  comment: PastedWord,
+) {
+  layer =
+    parse("f", "{keys.written()} -> {text.written()} keep {kept.written()} #{comment.written()}")
+  bare_keys = [keys, kept].filter(word => not word.is_quoted).flat_map(word => word.meant())
+  if bare_keys.first_where(c => words.spell([c]).contains(`\u`)) is some(hidden) {
+    expect layer.rules.is_empty() and layer.mistakes.size == 1
+    expect layer.mistakes[0].message.contains(" U+{Int(hidden).hex(4).upper_ascii()} ")
+  } else {
+    rule = Rule { text: text.meant(), kept: kept.meant(), place: Place { file: "f", line: 1 } }
+    expect layer.mistakes.is_empty() and layer.rules.get(keys.meant()) == rule
+  }
 }
