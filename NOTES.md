@@ -6,8 +6,9 @@
   can be layered into one. The examples do clash: with Vietnamese over kana, `Vieejt` gives `Vいệt`.
 - **May a rule keep more than one key?** SPEC.md says "a key". A rule may keep any number, and they
   needn't be keys that it matched, because Vietnamese needs that: `aa` keeps `â` for a tone.
-- **Should an invisible character in a rule's keys be reported?** A zero-width space that's pasted
-  from a web page is a key like any other, so that rule never applies. It could need quotes.
+- **Should every invisible character in keys be reported?** Only those that `show` escapes are. It
+  doesn't escape a variation selector such as U+FE0F, or the Hangul filler U+3164, so a pasted one
+  still disables its rule without a word. Reporting them would refuse bare keys such as ❤️.
 - **Should there be a limit on kept keys?** Forty rules that each keep two of the next one's key use
   up the memory, and a loop elsewhere in those rules may go unreported. The old table is left alone.
   A limit would give a quick message, but would refuse some rules that do end.
@@ -26,13 +27,16 @@
    keys that are still waiting for a longer match.
 8. A compile never destroys a file that holds anything but a table.
 9. A compile that's refused changes no file.
+10. Rule files with no `# ->` line, and no unprintable character in unquoted keys or kept keys, give
+    the same table as they did before those became mistakes, byte for byte.
 
 ## Other rules that a user would notice
 - A key is one Unicode code point, and so is a character that's committed. Case matters, and nothing
   is normalized, so `â` and `a` with a combining circumflex are different keys. There's no backspace.
 - A rule's text is never matched again. Only its kept keys are.
 - Two rules for the same keys in one file are a mistake. All the mistakes in all the files are
-  reported, but only the first loop.
+  reported, but only one for each line, and only the first loop. A line with a mistake gives no rule,
+  so a later line doesn't count as repeating it.
 - Loops are looked for after layering, so a personal rule can make one or mend one. A loop counts
   even if the right next key would avoid it.
 - A personal rule can't delete a shared one. `x -> x` makes a key type itself.

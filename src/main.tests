@@ -95,6 +95,29 @@ test "an invisible character that's pasted into keys or kept keys is reported" w
   })
 }
 
+test "comments, quoted keys and a rule's text may still hold # and the invisible" with scenarios {
+  source = """
+    # ka -> か
+    #ki -> き
+    # it's "open\u{200b}
+    "#" -> ＃  # -> x
+    "\\u200b" -> ""
+    w -> 👩\u{200d}💻
+
+    """
+  moves = `"#":{"text":"＃","next":0},"w":{"text":"👩`
+    + "\u{200d}"
+    + `💻","next":0},"`
+    + "\u{200b}"
+    + `":{"text":"","next":0}`
+  with_tool(() => {
+    write_file("fine.rules", source)
+    expect run_command("compile fine.rules") == CommandResult {
+      stdout: `{"states":[{"pending":"","fallback":"","moves":{` + moves + "}}]}\n",
+    }
+  })
+}
+
 test "a mistake is reported even if a later file replaces that rule" with scenarios {
   with_tool(() => {
     write_file("first", "na -> 1\nna -> 2\n")

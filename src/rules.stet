@@ -27,6 +27,7 @@ type LineError =
   | unquoted_hash
   | not_a_rule
   | no_keys
+  | unprintable_key(Char)
   | repeated(Place)
 
 fn LineError.message(self) -> Text {
@@ -36,6 +37,9 @@ fn LineError.message(self) -> Text {
     :unquoted_hash => `# begins a comment (for the key # itself, write "#")`
     :not_a_rule => "expected `KEYS -> TEXT`, or `KEYS -> TEXT keep KEYS`"
     :no_keys => "a rule needs at least one key to match"
+    :unprintable_key(key) =>
+      "unprintable U+{Int(key).hex(4).upper_ascii()} in keys that aren't quoted"
+        + " (remove it, or quote the word)"
     :repeated(first) => "these keys already have a rule, on line {first.line}"
   }
 }
@@ -91,15 +95,19 @@ fn add_line(edit rules: Rules, line: [u8], place: Place) {
 
   [matched, arrow, text, ..] = line_words else fail LineError.not_a_rule
   if not arrow.is_keyword("->") { fail LineError.not_a_rule }
-  kept: List<Char> = match line_words[3..] {
-    [] => []
-    [keep, keys] if keep.is_keyword("keep") => keys.chars
+  kept = match line_words[3..] {
+    [] => words.Word { chars: [], is_quoted: false }
+    [keep, keys] if keep.is_keyword("keep") => keys
     else => fail LineError.not_a_rule
   }
 
+  // The text isn't checked, since emoji are joined by U+200D.
+  unprintable = matched.first_unprintable() else kept.first_unprintable()
+  if unprintable is some(key) { fail LineError.unprintable_key(key) }
+
   keys = Keys.of(copy matched.chars) else fail LineError.no_keys
   if rules.get(keys) is some(first) { fail LineError.repeated(first.place) }
-  rules[keys] = Rule { text: text.chars, kept, place }
+  rules[keys] = Rule { text: text.chars, kept: kept.chars, place }
 }
 
 // Lays personal rules over shared ones.

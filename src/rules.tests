@@ -39,6 +39,17 @@ test "every mistake is reported, with its line" {
   ]
 }
 
+test "a bare # and unprintable keys are reported along with the other mistakes" {
+  advice = "in keys that aren't quoted (remove it, or quote the word)"
+  source = "# -> x\nb 2\n\u{e0067}\u{200b} -> x keep \u{ad}\nw -> 👩\u{200d}💻 keep \u{1b}"
+  expect mistakes(source) == [
+    `f:1 # begins a comment (for the key # itself, write "#")`,
+    "f:2 expected `KEYS -> TEXT`, or `KEYS -> TEXT keep KEYS`",
+    "f:3 unprintable U+E0067 {advice}",
+    "f:4 unprintable U+001B {advice}",
+  ]
+}
+
 test "a spelled rule reads back" (keys: Keys, text: List<Char>, kept: List<Char>) {
   rule = Rule { text, kept, place: Place { file: "f", line: 1 } }
   expect parse("f", spell(keys, rule)).rules.get(keys) == rule

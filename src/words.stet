@@ -61,6 +61,11 @@ pub fn Word.is_keyword(self, keyword: Str) -> Bool {
   not @is_quoted and @chars == keyword.char_list()
 }
 
+// The first character that `spell` would escape. Quotes say that such a character is meant.
+pub fn Word.first_unprintable(self) -> Char? {
+  if @is_quoted { none } else { @chars.first_where(needs_escape) }
+}
+
 // Writes the characters as one word that `split` reads back, and that's safe to show on a terminal.
 pub fn spell(chars: [Char]) -> Text {
   is_bare = chars.first() is some(first)
