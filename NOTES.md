@@ -1,19 +1,9 @@
 # Notes
 
 ## Open questions
-- **How does a typist switch language?** SPEC.md gives no key for it. Each language is compiled to
-  a table of its own, and switching means choosing another table. Languages whose keys don't clash
-  can be layered into one. The examples do clash: with Vietnamese over kana, `Vieejt` gives `Vいệt`.
-- **May a rule keep more than one key?** SPEC.md says "a key". A rule may keep any number, and they
-  needn't be keys that it matched, because Vietnamese needs that: `aa` keeps `â` for a tone.
 - **Should every invisible character in keys be reported?** Only those that `show` escapes are. It
   doesn't escape a variation selector such as U+FE0F, or the Hangul filler U+3164, so a pasted one
   still disables its rule without a word. Reporting them would refuse bare keys such as ❤️.
-- **Should there be a limit on kept keys?** Forty rules that each keep two of the next one's key use
-  up the memory, and a loop elsewhere in those rules may go unreported. The old table is left alone.
-  A limit would give a quick message, but would refuse some rules that do end.
-- **Should a table that was edited by hand be refused?** `show` and `replay` accept any that's well
-  formed, even one that loses keys. A checksum would stop that, but also stop other tools' tables.
 
 ## What must always hold
 1. The longest rule that matches what I typed wins.
@@ -34,6 +24,9 @@
 - A key is one Unicode code point, and so is a character that's committed. Case matters, and nothing
   is normalized, so `â` and `a` with a combining circumflex are different keys. There's no backspace.
 - A rule's text is never matched again. Only its kept keys are.
+- A rule may keep several keys, and keys that it didn't match.
+- There's no key to switch language yet. That's wanted, and will be a ticket of its own. For now each
+  language has its own table, or is layered with others whose keys don't clash. The examples do clash.
 - Two rules for the same keys in one file are a mistake. All the mistakes in all the files are
   reported, but only one for each line, and only the first loop. A line with a mistake gives no rule,
   so a later line doesn't count as repeating it.
@@ -56,4 +49,7 @@
 - `show` lines up cells of up to 40 columns. A wider one is listed in full, and only moves the rest
   of its own row.
 - There's no limit on size. A table holds its text in full, and a dictionary of 100,000 romaji words
-  over kana.rules makes one of 160 MB, which takes 1 GB of memory to compile or replay.
+  over kana.rules makes one of 160 MB, which takes 1 GB of memory to compile.
+- `--out` loads the whole of the old file, as `show` does, which for a table takes about four times
+  its size in memory. That's less than compiling it took, so it only shows if the new table is much
+  smaller. A file that's too big to load is left alone, and the compile runs out of memory.
