@@ -1,53 +1,73 @@
 # Notes
 
 ## Open questions
-- **Should every invisible character in keys be reported?** Only those that `show` escapes are. It
-  doesn't escape a variation selector such as U+FE0F, or the Hangul filler U+3164, so a pasted one
-  still disables its rule without a word. Reporting them would refuse bare keys such as ❤️.
+- **Should a mode count as reachable if only its own rules switch to it?** It does, as the ticket
+  says "no rule". So `mode kanna` isn't reported if a rule below it says `switch kanna`.
 
 ## What must always hold
-1. The longest rule that matches what I typed wins.
-2. My rule replaces the shared rule for the same keys, and leaves the other shared rules alone. Among
-   any number of files, the last that has a rule for those keys wins.
+1. The longest rule of the current mode that matches what I typed wins, whether or not it switches.
+2. My rule replaces the shared rule for the same keys, and leaves the other shared rules alone. For
+   each mode and keys, the last file that has a rule for them wins, whether that rule is the mode's
+   own or for every mode. Within one file, the mode's own wins.
 3. No key that I type is lost, even if a partial match fails or I stop in the middle of one.
 4. Committed text is never taken back, whatever I type next.
-5. A character is committed as soon as nothing that I could type next would change it.
-6. Rules that could feed keys back forever are rejected, and no others are rejected as a loop.
+5. A character is committed as soon as nothing that I could type next would change it, across
+   switches too.
+6. Rules that could feed keys back forever, in any mode or through several, are rejected, and no
+   others are rejected as a loop.
 7. After each key, `replay` shows what's committed, what would be added if I stopped there, and the
-   keys that are still waiting for a longer match.
+   keys that are still waiting for a longer match. If the table has modes, it also shows the mode in
+   which those keys, or else the next key, will be matched, and at the end the mode after the last
+   match.
 8. A compile never destroys a file that holds anything but a table.
 9. A compile that's refused changes no file.
 10. Rule files with no `# ->` line, and no unprintable character in unquoted keys or kept keys, give
     the same table as they did before those became mistakes, byte for byte.
+11. My keys are only matched by the rules of the mode that I'm in, and only a switching rule that wins
+    changes the mode. Its kept keys and all later keys are then matched in the new mode.
+12. Rule files without modes give the same table as before there were modes, byte for byte, and old
+    tables show and replay as before.
+13. A `switch` or `start` that names no heading is a mistake. So is a mode that isn't the starting one
+    and that no rule switches to, so a misspelled heading can't silently lose my rules.
 
 ## Other rules that a user would notice
 - A key is one Unicode code point, and so is a character that's committed. Case matters, and nothing
   is normalized, so `â` and `a` with a combining circumflex are different keys. There's no backspace.
 - A rule's text is never matched again. Only its kept keys are.
-- A rule may keep several keys, and keys that it didn't match.
-- There's no key to switch language yet. That's wanted, and will be a ticket of its own. For now each
-  language has its own table, or is layered with others whose keys don't clash. The examples do clash.
-- Two rules for the same keys in one file are a mistake. All the mistakes in all the files are
-  reported, but only one for each line, and only the first loop. A line with a mistake gives no rule,
-  so a later line doesn't count as repeating it.
+- A rule may keep several keys, and keys that it didn't match. It may switch to its own mode.
+- Two rules for the same keys in one file are a mistake if both are under headings for the same mode,
+  or both are for every mode.
+- All the mistakes in all the files are reported, in order of file and line, but only one for each
+  line, and only the first loop. A line with a mistake gives no rule, so a later line doesn't count as
+  repeating it, and it switches to nothing. The exception is a rule whose only mistake is to switch to
+  a mode that has no heading.
+- A `start` with a mistake chooses no mode, but another in its file is still a second one. A `start`
+  that a later file overrides has to name a heading too, and doesn't make that mode reachable.
+- The rules below a heading that has a mistake are checked as if they were in a mode of their own.
+- A heading lasts to the end of its file, so joining two files can put the second's first rules in it.
 - Loops are looked for after layering, so a personal rule can make one or mend one. A loop counts
-  even if the right next key would avoid it.
+  even if the right next key would avoid it, or if no typing could reach its mode. A rule is listed
+  once, even if the loop uses it in several modes.
 - A personal rule can't delete a shared one. `x -> x` makes a key type itself.
 - A line of a rule file ends at any Unicode line break: LF, CR LF, CR, VT, FF, NEL, U+2028 or U+2029.
   So a word can only hold one as an escape. Any other white space separates a rule's words,
   including the full-width space. So does a byte order mark outside quotes, so files can be joined.
-- The same rules give the same table, byte for byte, in whatever order their lines come.
+- The same rules give the same table, byte for byte, in whatever order their lines and headings come,
+  so long as each rule is for the same mode, and the same mode starts.
 - `--out` can't name one of the rule files, even an empty one. That's reported after their mistakes
   and before a loop. A file that isn't a table is reported after both.
 - The old file is looked at once, just before the save. It isn't locked, so what another program
   writes to it between the two is lost.
 - /dev/stdout, /dev/stderr, /dev/fd/1 and /dev/fd/2 count as devices, even if the shell has sent them
   to a file. The table is added to that file. Any other link is judged by the file that it leads to.
-- Each sample starts afresh. In standard input, LF or CR LF ends a sample, and isn't a key.
+- Each sample starts afresh, in the starting mode. In standard input, LF or CR LF ends a sample, and
+  isn't a key.
 - `show` and `replay` write keys and text as a rule file would, so spaces and control characters can
   be seen. `replay --final` prints the text as it is.
 - `show` lines up cells of up to 40 columns. A wider one is listed in full, and only moves the rest
   of its own row.
+- Each mode gets its own states for the rules that are for every mode, so a dictionary belongs under
+  a heading. Otherwise a mode adds only what it would take in a table of its own.
 - There's no limit on size. A table holds its text in full, and a dictionary of 100,000 romaji words
   over kana.rules makes one of 160 MB, which takes 1 GB of memory to compile.
 - `--out` loads the whole of the old file, as `show` does, which for a table takes about four times
