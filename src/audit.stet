@@ -10,16 +10,17 @@ part proofs/audit
 // front, that's the text of the longest, and then whatever its kept keys and the rest make. If none
 // does, it's the first key, and then whatever the rest make.
 pub spec fn obeys(state_table: Table, rules: Rules, keys: [Char]) -> Bool {
-  if keys.is_empty() { return state_table.text_of(keys).is_empty() }
-  state_table.text_of(keys) == first_text(rules, keys) + state_table.text_of(left_over(rules, keys))
+  if keys.is_empty() { return state_table.text_of(start, keys).is_empty() }
+  state_table.text_of(start, keys)
+    == first_text(rules, keys) + state_table.text_of(start, left_over(rules, keys))
 }
 
 // Whether the table's pending keys are what the rules say. If the first match is decided, they're
 // those of the keys that it leaves. If it isn't, all the keys are pending.
 pub spec fn shows_pending(state_table: Table, rules: Rules, keys: [Char]) -> Bool {
-  state_table.pending_after(keys)
+  state_table.pending_after(start, keys)
     == if is_decided(rules, keys) {
-      state_table.pending_after(left_over(rules, keys))
+      state_table.pending_after(start, left_over(rules, keys))
     } else {
       keys
     }
@@ -29,11 +30,11 @@ pub spec fn shows_pending(state_table: Table, rules: Rules, keys: [Char]) -> Boo
 pub proof fn has_the_whole_text(state_table: Table, rules: Rules, keys: [Char]) {
   require every typing: Chars { obeys(state_table, rules, typing.chars) }
   require meaning.ends(rules, keys)
-  claim meaning.makes(rules, keys, state_table.text_of(keys))
+  claim meaning.makes(rules, keys, state_table.text_of(start, keys))
 
   prove every steps: Steps {
     if meaning.ends_within(rules, keys, steps.count) {
-      meaning.text_within(rules, keys, steps.count) == state_table.text_of(keys)
+      meaning.text_within(rules, keys, steps.count) == state_table.text_of(start, keys)
     }
   } by {
     text_by_steps(state_table, rules, keys, steps.count)
@@ -43,9 +44,9 @@ pub proof fn has_the_whole_text(state_table: Table, rules: Rules, keys: [Char]) 
 pub proof fn has_the_pending_keys(state_table: Table, rules: Rules, keys: [Char]) {
   require every typing: Chars { shows_pending(state_table, rules, typing.chars) }
   require meaning.ends(rules, keys)
-  claim meaning.leaves_pending(rules, keys, state_table.pending_after(keys))
+  claim meaning.leaves_pending(rules, keys, state_table.pending_after(start, keys))
 
-  pending = state_table.pending_after(keys)
+  pending = state_table.pending_after(start, keys)
   prove every steps: Steps {
     if meaning.ends_within(rules, keys, steps.count) {
       meaning.waiting_within(rules, keys, steps.count) == pending and not is_decided(rules, pending)

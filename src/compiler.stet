@@ -4,7 +4,7 @@ import ./early
 import ./matcher { Run, Trie }
 import ./meaning
 import ./rules { Rules }
-import ./states { Chars, Move, State, Table }
+import ./states { Chars, Move, State, Table, start }
 
 // Fails with `matcher.Endless` if some typing would feed keys back forever.
 pub fn compile(rules: Rules) -> Table {
@@ -14,13 +14,15 @@ pub fn compile(rules: Rules) -> Table {
 
   // No typing is fed back forever, and the final text is what the rules make of it.
   claim if succeeds {
-    every keys: Chars { meaning.makes(rules, keys.chars, result.text_of(keys.chars)) }
+    every keys: Chars {
+      meaning.makes(rules, keys.chars, result.text_of(start, keys.chars))
+    }
   }
 
   // The pending keys are the ones that are waiting to see whether a longer rule matches.
   claim if succeeds {
     every keys: Chars {
-      meaning.leaves_pending(rules, keys.chars, result.pending_after(keys.chars))
+      meaning.leaves_pending(rules, keys.chars, result.pending_after(start, keys.chars))
     }
   }
 
@@ -36,14 +38,14 @@ pub fn compile(rules: Rules) -> Table {
   state_table = Table.from_states(early.release(plain)) else panic("each move leads to a state")
   if not audit.passes(state_table, rules) { panic("the table doesn't do what its rules say") }
   prove every keys: Chars {
-    meaning.makes(rules, keys.chars, state_table.text_of(keys.chars))
+    meaning.makes(rules, keys.chars, state_table.text_of(start, keys.chars))
   } by {
     meaning.every_typing_ends(rules, keys.chars)
     audit.has_the_whole_text(state_table, rules, keys.chars)
   }
 
   prove every keys: Chars {
-    meaning.leaves_pending(rules, keys.chars, state_table.pending_after(keys.chars))
+    meaning.leaves_pending(rules, keys.chars, state_table.pending_after(start, keys.chars))
   } by {
     audit.has_the_pending_keys(state_table, rules, keys.chars)
   }

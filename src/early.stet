@@ -1,6 +1,6 @@
 // Changes a table so that it commits each character as soon as it's certain. With `ka -> か` and
 // `kan -> かん`, か is committed at the a, although it isn't yet known which rule will win.
-import ./states { Chars, Move, State, Table }
+import ./states { Chars, Move, State, Table, start }
 
 part proofs/early
 
@@ -109,12 +109,12 @@ pub proof fn releases_all_that_is_certain(state_table: Table, keys: [Char]) {
   require holds_nothing_back(state_table.states)
   claim state_table.commits_what_is_certain(keys)
 
-  committed = state_table.committed(keys)
+  committed = state_table.committed(start, keys)
   prove every text: Chars {
     if text.chars.is_prefix_of(committed) { state_table.is_certain(keys, text.chars) }
   } by {
     prove every more: Chars {
-      text.chars.is_prefix_of(state_table.text_of(keys + more.chars))
+      text.chars.is_prefix_of(state_table.text_of(start, keys + more.chars))
     } by {
       states.committed_text_stays(state_table, keys, more.chars)
     }

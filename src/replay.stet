@@ -18,8 +18,8 @@ fn each_row(state_table: Table, keys: [Char], visit: fn([Text])) {
   show(["key", "committed", "pending", "pending keys"], visit)
   var committed = List<Char>(), current: Size = start
   for at, key in keys {
-    invariant committed == state_table.committed(keys[..at])
-      and current == state_table.reached(keys[..at])
+    invariant committed == state_table.committed(start, keys[..at])
+      and current == state_table.reached(start, keys[..at])
 
     move = state_table.press(current, key)
     committed.extend(move.text)
@@ -37,17 +37,17 @@ fn show(row: [Text], visit: fn([Text])) { visit(row) }
 // Whether the row has the last key that was typed, the committed text, what would be added to that
 // if the input ended, and the pending keys.
 spec fn is_key_row(row: [Text], state_table: Table, typed: [Char]) -> Bool {
-  committed = state_table.committed(typed)
+  committed = state_table.committed(start, typed)
   row.size == 4
     and typed.last() is some(key)
     and row[0] == words.spell([key])
     and is_cell(row[1], committed)
-    and is_cell(row[2], state_table.text_of(typed)[committed.size..])
-    and is_cell(row[3], state_table.pending_after(typed))
+    and is_cell(row[2], state_table.text_of(start, typed)[committed.size..])
+    and is_cell(row[3], state_table.pending_after(start, typed))
 }
 
 spec fn is_end_row(row: [Text], state_table: Table, typed: [Char]) -> Bool {
-  row.size == 2 and row[0] == "(end)" and is_cell(row[1], state_table.text_of(typed))
+  row.size == 2 and row[0] == "(end)" and is_cell(row[1], state_table.text_of(start, typed))
 }
 
 spec fn is_cell(text: Str, chars: [Char]) -> Bool {

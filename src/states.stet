@@ -1,7 +1,11 @@
 // The state table, and how it answers keys. Nothing here knows about rules.
 
-// Typing begins in this state, and returns to it whenever no keys are pending.
+// The modes are numbered, and the first states are theirs: state 2 is mode 2 with no keys pending.
+// Typing begins in this one.
 pub const start = 0
+
+// The name of the only mode, if the rules have no headings.
+pub const unnamed = ""
 
 // Commits `text`, and goes to the state whose number is `next`.
 pub data Move { text: List<Char>, next: Size }
@@ -10,41 +14,59 @@ pub data State {
   pending: List<Char>,   // The keys that are waiting for a longer match.
   fallback: List<Char>,  // What's committed if the input ends, or before a key that has no move.
   moves: Map<Char, Move>,
+  mode: Size = start,   // The mode in which the pending keys, or else the next key, are matched.
+  retry: Size = start,  // The mode after the fallback, whose state tries a key that has no move.
 }
 
-pub type Table { pub readonly states: List<State> }
-  claim @states.size > start and @states[start].fallback.is_empty()
+pub type Table { pub readonly modes: List<Text>, pub readonly states: List<State> }
+  claim start < @modes.size <= @states.size
+  claim every mode in 0..@modes.size { @states[mode].is_start_of(mode) }
+  claim every state in @states { state.mode < @modes.size and state.retry < @modes.size }
   claim every state in @states {
     every _, move in state.moves { move.next < @states.size }
   }
 
-// Returns none if there's no start state, something is pending in it, or a move leads nowhere.
-pub fn Table.from_states(take states: List<State>) -> Table? {
-  first = try states.get(start)
-  if not first.pending.is_empty() or not first.fallback.is_empty() { return none }
-  if states.any(state => state.moves.any((_, move) => move.next >= states.size)) { return none }
-  Table { states }
+fn State.is_start_of(self, mode: Int) -> Bool {
+  @pending.is_empty() and @fallback.is_empty() and @mode == mode and @retry == mode
 }
 
-// A key that has no move commits the fallback, and is then tried in the start state. If it has no
-// move there either, it's committed as it is.
+// Returns none if a mode lacks its empty state, or a state names a mode or a state that isn't
+// there.
+pub fn Table.from_states(take states: List<State>, take modes: List<Text> = [unnamed]) -> Table? {
+  if modes.is_empty() or modes.size > states.size { return none }
+  for mode in 0..modes.size {
+    if not states[mode].is_start_of(mode) { return none }
+  }
+
+  if states.any(state => state.mode >= modes.size or state.retry >= modes.size) { return none }
+  if states.any(state => state.moves.any((_, move) => move.next >= states.size)) { return none }
+  Table { modes, states }
+}
+
+pub fn Table.has_modes(self) -> Bool { @modes[start] != unnamed }
+
+// A key that has no move commits the fallback, and is then tried in the state's `retry`. If it has
+// no move there either, it's committed as it is.
 pub fn Table.press(self, state: Size, key: Char) -> Move {
   require state < @states.size
   claim result.next < @states.size
   claim result.text == @step_text(state, key) and result.next == @step_next(state, key)
 
   if @states[state].moves.get(key) is some(move) { return move }
-  afresh = @states[start].moves.get(key) else Move { text: [key], next: start }
+  retry = @states[state].retry
+  afresh = @states[retry].moves.get(key) else Move { text: [key], next: retry }
   Move { text: @states[state].fallback + afresh.text, next: afresh.next }
 }
 
-// Presses the keys in turn, from the start. Returns all that they commit, and where they lead.
-pub fn Table.feed(self, keys: [Char]) -> Move {
-  claim result.text == @committed(keys) and result.next == @reached(keys)
+// Presses the keys in turn, beginning in `mode`. Returns all that they commit, and where they lead.
+pub fn Table.feed(self, keys: [Char], mode: Size = start) -> Move {
+  require mode < @modes.size
+  claim result.text == @committed(mode, keys) and result.next == @reached(mode, keys)
 
-  var total = Move { text: [], next: start }
+  var total = Move { text: [], next: mode }
   for at, key in keys {
-    invariant total.text == @committed(keys[..at]) and total.next == @reached(keys[..at])
+    invariant total.text == @committed(mode, keys[..at])
+      and total.next == @reached(mode, keys[..at])
 
     move = @press(total.next, key)
     total.text.extend(move.text)
@@ -55,10 +77,11 @@ pub fn Table.feed(self, keys: [Char]) -> Move {
 }
 
 // The text that results from typing the keys and then ending the input.
-pub fn Table.final_text(self, keys: [Char]) -> List<Char> {
-  claim result == @text_of(keys)
+pub fn Table.final_text(self, keys: [Char], mode: Size = start) -> List<Char> {
+  require mode < @modes.size
+  claim result == @text_of(mode, keys)
 
-  fed = @feed(keys)
+  fed = @feed(keys, mode)
   fed.text + @states[fed.next].fallback
 }
 
@@ -72,36 +95,56 @@ pub spec fn Table.fallback_of(self, state: Int) -> [Char] {
   if 0 <= state < @states.size { @states[state].fallback } else { [] }
 }
 
+pub spec fn Table.retry_of(self, state: Int) -> Int {
+  claim 0 <= result < @modes.size
+
+  if 0 <= state < @states.size { @states[state].retry } else { start }
+}
+
 pub spec fn Table.step_text(self, state: Int, key: Char) -> [Char] {
   if @move_for(state, key) is some(move) { return move.text }
-  @fallback_of(state) + if @move_for(start, key) is some(move) { move.text } else { [key] }
+  retry = @retry_of(state)
+  @fallback_of(state) + if @move_for(retry, key) is some(move) { move.text } else { [key] }
 }
 
 pub spec fn Table.step_next(self, state: Int, key: Char) -> Int {
   claim 0 <= result < @states.size
 
   if @move_for(state, key) is some(move) { return move.next }
-  if @move_for(start, key) is some(move) { move.next } else { start }
+  retry = @retry_of(state)
+  if @move_for(retry, key) is some(move) { move.next } else { retry }
 }
 
-pub spec fn Table.reached(self, keys: [Char]) -> Int {
+pub spec fn Table.reached(self, mode: Int, keys: [Char]) -> Int {
   claim 0 <= result < @states.size
 
-  key = keys.last() else return start
-  @step_next(@reached(keys[..keys.size - 1]), key)
+  key = keys.last() else return if 0 <= mode < @modes.size { mode } else { start }
+  @step_next(@reached(mode, keys[..keys.size - 1]), key)
 }
 
-pub spec fn Table.committed(self, keys: [Char]) -> [Char] {
+pub spec fn Table.committed(self, mode: Int, keys: [Char]) -> [Char] {
   key = keys.last() else return []
   earlier = keys[..keys.size - 1]
-  @committed(earlier) + @step_text(@reached(earlier), key)
+  @committed(mode, earlier) + @step_text(@reached(mode, earlier), key)
 }
 
-pub spec fn Table.text_of(self, keys: [Char]) -> [Char] {
-  @committed(keys) + @fallback_of(@reached(keys))
+pub spec fn Table.text_of(self, mode: Int, keys: [Char]) -> [Char] {
+  @committed(mode, keys) + @fallback_of(@reached(mode, keys))
 }
 
-pub spec fn Table.pending_after(self, keys: [Char]) -> [Char] { @states[@reached(keys)].pending }
+pub spec fn Table.pending_after(self, mode: Int, keys: [Char]) -> [Char] {
+  @states[@reached(mode, keys)].pending
+}
+
+// The mode in which the pending keys, or else the next key, will be matched.
+pub spec fn Table.mode_after(self, mode: Int, keys: [Char]) -> Int {
+  @states[@reached(mode, keys)].mode
+}
+
+// The mode after the last match, if the input ends here.
+pub spec fn Table.last_mode(self, mode: Int, keys: [Char]) -> Int {
+  @retry_of(@reached(mode, keys))
+}
 
 // Keys or text of any length. A claim about every `List<Char>` stops at the size that code can
 // hold.
@@ -109,19 +152,19 @@ pub spec data Chars { chars: List<Char> }
 
 // Whether the final text will begin with `text`, whatever is typed after `keys`.
 pub spec fn Table.is_certain(self, keys: [Char], text: [Char]) -> Bool {
-  every more: Chars { text.is_prefix_of(@text_of(keys + more.chars)) }
+  every more: Chars { text.is_prefix_of(@text_of(start, keys + more.chars)) }
 }
 
 // Whether what's committed after these keys is all that's certain, and nothing else.
 pub spec fn Table.commits_what_is_certain(self, keys: [Char]) -> Bool {
   every text: Chars {
-    text.chars.is_prefix_of(@committed(keys)) == @is_certain(keys, text.chars)
+    text.chars.is_prefix_of(@committed(start, keys)) == @is_certain(keys, text.chars)
   }
 }
 
 pub proof fn committed_text_stays(state_table: Table, keys: [Char], more: [Char]) {
-  claim state_table.committed(keys).is_prefix_of(state_table.committed(keys + more))
-  claim state_table.committed(keys).is_prefix_of(state_table.text_of(keys + more))
+  claim state_table.committed(start, keys).is_prefix_of(state_table.committed(start, keys + more))
+  claim state_table.committed(start, keys).is_prefix_of(state_table.text_of(start, keys + more))
 
   if more.size > 0 {
     committed_text_stays(state_table, keys, more[..more.size - 1])

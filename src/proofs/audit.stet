@@ -19,8 +19,9 @@ spec fn are_undecided(partials: Partials, rules: Rules) -> Bool {
 
 spec fn settles(state_table: Table, rules: Rules, keys: [Char]) -> Bool {
   left = left_over(rules, keys)
-  state_table.reached(keys) == state_table.reached(left)
-    and state_table.committed(keys) == first_text(rules, keys) + state_table.committed(left)
+  state_table.reached(start, keys) == state_table.reached(start, left)
+    and state_table.committed(start, keys)
+      == first_text(rules, keys) + state_table.committed(start, left)
 }
 
 spec fn moves_settle(
@@ -36,17 +37,19 @@ spec fn moves_settle(
 }
 
 spec fn waits_well(state_table: Table, rules: Rules, partials: Partials, keys: [Char]) -> Bool {
-  other = state_table.reached(left_over(rules, keys))
+  other = state_table.reached(start, left_over(rules, keys))
   obeys(state_table, rules, keys)
-    and state_table.pending_after(keys) == keys
-    and moves_settle(state_table, rules, partials, keys, state_table.reached(keys))
+    and state_table.pending_after(start, keys) == keys
+    and moves_settle(state_table, rules, partials, keys, state_table.reached(start, keys))
     and (other == start or moves_settle(state_table, rules, partials, keys, other))
 }
 
 proof fn one_more_key(state_table: Table, keys: [Char], key: Char) {
-  claim state_table.reached(keys + [key]) == state_table.step_next(state_table.reached(keys), key)
-  claim state_table.committed(keys + [key])
-    == state_table.committed(keys) + state_table.step_text(state_table.reached(keys), key)
+  claim state_table.reached(start, keys + [key])
+    == state_table.step_next(state_table.reached(start, keys), key)
+  claim state_table.committed(start, keys + [key])
+    == state_table.committed(start, keys)
+      + state_table.step_text(state_table.reached(start, keys), key)
 }
 
 proof fn stays_settled(state_table: Table, rules: Rules, keys: [Char], key: Char) {
@@ -63,8 +66,8 @@ proof fn cut_short(state_table: Table, rules: Rules, partials: Partials, keys: [
   claim settles(state_table, rules, keys + [key])
 
   left = left_over(rules, keys)
-  own = state_table.reached(keys)
-  other = state_table.reached(left)
+  own = state_table.reached(start, keys)
+  other = state_table.reached(start, left)
   if state_table.move_for(own, key) is not none { return }
   if other != start and state_table.move_for(other, key) is not none { return }
   one_more_key(state_table, keys, key)
@@ -72,8 +75,8 @@ proof fn cut_short(state_table: Table, rules: Rules, partials: Partials, keys: [
     same_match(rules, keys, key)
     one_more_key(state_table, left, key)
     afresh = state_table.step_text(start, key)
-    prove state_table.committed(keys + [key]) == state_table.text_of(keys) + afresh
-    prove state_table.committed(left + [key]) == state_table.text_of(left) + afresh
+    prove state_table.committed(start, keys + [key]) == state_table.text_of(start, keys) + afresh
+    prove state_table.committed(start, left + [key]) == state_table.text_of(start, left) + afresh
   }
 }
 
@@ -102,7 +105,7 @@ proof fn audit_suffices(state_table: Table, rules: Rules, partials: Partials, ke
 proof fn text_by_steps(state_table: Table, rules: Rules, keys: [Char], steps: Int) {
   require every typing: Chars { obeys(state_table, rules, typing.chars) }
   require meaning.ends_within(rules, keys, steps)
-  claim meaning.text_within(rules, keys, steps) == state_table.text_of(keys)
+  claim meaning.text_within(rules, keys, steps) == state_table.text_of(start, keys)
   decreases steps
 
   if keys.size > 0 {
@@ -118,8 +121,8 @@ proof fn partial_is_undecided(rules: Rules, partials: Partials, keys: [Char]) {
 proof fn pending_by_steps(state_table: Table, rules: Rules, keys: [Char], steps: Int) {
   require every typing: Chars { shows_pending(state_table, rules, typing.chars) }
   require meaning.ends_within(rules, keys, steps)
-  claim meaning.waiting_within(rules, keys, steps) == state_table.pending_after(keys)
-  claim not is_decided(rules, state_table.pending_after(keys))
+  claim meaning.waiting_within(rules, keys, steps) == state_table.pending_after(start, keys)
+  claim not is_decided(rules, state_table.pending_after(start, keys))
   decreases steps
 
   if is_decided(rules, keys) {

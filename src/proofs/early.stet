@@ -140,14 +140,15 @@ proof fn nothing_is_left(plain: [State], released: [State], certain: [List<Char>
 
 proof fn certain_after(state_table: Table, keys: [Char], text: [Char], more: Chars) {
   require state_table.is_certain(keys, text)
-  claim text.is_prefix_of(state_table.text_of(keys + more.chars))
+  claim text.is_prefix_of(state_table.text_of(start, keys + more.chars))
 }
 
 // Each path from the state that some keys reach is one of the ways to go on typing.
 proof fn certain_along(state_table: Table, keys: [Char], text: [Char], path: [Char]) {
   require state_table.is_certain(keys, text)
   claim text.is_prefix_of(
-    state_table.committed(keys) + text_along(state_table.states, state_table.reached(keys), path)
+    state_table.committed(start, keys)
+      + text_along(state_table.states, state_table.reached(start, keys), path)
   )
   decreases path.size
 
@@ -155,9 +156,9 @@ proof fn certain_along(state_table: Table, keys: [Char], text: [Char], path: [Ch
   prove keys + [] == keys
 
   key = path.first() else return
-  if state_table.move_for(state_table.reached(keys), key) is none { return }
+  if state_table.move_for(state_table.reached(start, keys), key) is none { return }
   prove every more: Chars {
-    text.is_prefix_of(state_table.text_of(keys + [key] + more.chars))
+    text.is_prefix_of(state_table.text_of(start, keys + [key] + more.chars))
   } by {
     certain_after(state_table, keys, text, Chars { chars: [key] + more.chars })
     prove keys + [key] + more.chars == keys + ([key] + more.chars)
@@ -168,10 +169,10 @@ proof fn certain_along(state_table: Table, keys: [Char], text: [Char], path: [Ch
 
 proof fn certain_is_committed(state_table: Table, keys: [Char], text: [Char]) {
   require holds_nothing_back(state_table.states), state_table.is_certain(keys, text)
-  claim text.is_prefix_of(state_table.committed(keys))
+  claim text.is_prefix_of(state_table.committed(start, keys))
 
-  committed = state_table.committed(keys)
-  state = state_table.reached(keys)
+  committed = state_table.committed(start, keys)
+  state = state_table.reached(start, keys)
   certain_along(state_table, keys, text, [])
   if text.size <= committed.size { return }
   rest = Chars { chars: text[committed.size..] }
