@@ -44,3 +44,44 @@ test "a damaged table is refused" {
   )
   expect decode(table_json.replace(part, damaged)) fails NotATable { .. }
 }
+
+const modes_json = `{"modes":["kana","plain"],"states":[`
+  + `{"pending":"","fallback":"","moves":{";":{"text":"","next":2}},"mode":0},`
+  + `{"pending":"","fallback":"","moves":{},"mode":1},`
+  + `{"pending":";","fallback":"!","moves":{"k":{"text":"","next":0}},"mode":0,"retry":1}]}`
+  + "\n"
+
+test "a table with modes reads back" {
+  loaded = decode(modes_json)
+  expect loaded.modes == ["kana", "plain"]
+  expect loaded.states.map(state => (state.mode, state.retry)) == [(0, 0), (1, 1), (0, 1)]
+  expect encode(loaded) == modes_json
+}
+
+test "a table whose modes are damaged is refused" {
+  (part, damaged) = each(
+    (`"modes":["kana","plain"],`, ""),
+    (`["kana","plain"]`, "[]"),
+    (`,"plain"`, ""),
+    (`"plain"`, `"plain","vi"`),
+    (`"plain"`, `"kana"`),
+    (`"kana"`, `""`),
+    (`"kana"`, `"\u001b"`),
+    (`,"mode":0}`, "}"),
+    (`"mode":1`, `"mode":0`),
+    (`"mode":1`, `"mode":1,"retry":0`),
+    (`"mode":0,`, `"mode":2,`),
+    (`"retry":1`, `"retry":2`),
+  )
+  expect decode(modes_json.replace(part, damaged)) fails NotATable { .. }
+}
+
+test "a table without modes has none of their fields" {
+  (part, added) = each(
+    (`"states"`, `"modes":null`),
+    (`"moves"`, `"mode":0`),
+    (`"moves"`, `"mode":null`),
+    (`"moves"`, `"retry":0`),
+  )
+  expect decode(table_json.replace(part, "{added},{part}")) fails NotATable { .. }
+}

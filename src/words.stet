@@ -66,12 +66,18 @@ pub fn Word.first_unprintable(self) -> Char? {
   if @is_quoted { none } else { @chars.first_where(needs_escape) }
 }
 
-// Writes the characters as one word that `split` reads back, and that's safe to show on a terminal.
-pub fn spell(chars: [Char]) -> Text {
-  is_bare = chars.first() is some(first)
+// Whether a mode can have this name. One that can is always safe to show.
+pub fn is_name(chars: [Char]) -> Bool { can_be_bare(chars) and chars != ['-', '>'] }
+
+fn can_be_bare(chars: [Char]) -> Bool {
+  chars.first() is some(first)
     and first is not '"' | '#'
     and chars.all(c => c != ' ' and not needs_escape(c))
-  if is_bare { return Text.from_chars(chars) }
+}
+
+// Writes the characters as one word that `split` reads back, and that's safe to show on a terminal.
+pub fn spell(chars: [Char]) -> Text {
+  if can_be_bare(chars) { return Text.from_chars(chars) }
 
   var quoted = "\""
   for c in chars {
