@@ -1,34 +1,46 @@
 // Lists a table for people to read.
 import unicode
-import ./states { Table, start }
+import ./states { Table }
 import ./words { spell }
 
 // Each state has a row for each of its moves, and then one for its fallback.
 pub fn text(state_table: Table) -> Text {
-  var rows: List<List<Text>> = [["state", "pending keys", "key", "commits", "next"]]
+  var rows: List<List<Text>> = [
+    with_mode(state_table, "mode", ["state", "pending keys", "key", "commits", "next"]),
+  ]
   for index, state in state_table.states {
     name = "{index}"
+    mode = state_table.modes[state.mode]
     pending = spell(state.pending)
     for key in state.moves.keys().sorted() {
       move = state.moves[key]
-      rows.push([name, pending, spell([key]), spell(move.text), "{move.next}"])
+      row: List<Text> = [name, pending, spell([key]), spell(move.text), "{move.next}"]
+      rows.push(with_mode(state_table, mode, row))
     }
 
-    if index == start {
-      rows.push([name, pending, "(other)", "(the key)", "{start}"])
+    other: List<Text> = if index == state.retry {
+      [name, pending, "(other)", "(the key)", name]
     } else {
-      rows.push([name, pending, "(other, end)", spell(state.fallback), "retry in {start}"])
+      [name, pending, "(other, end)", spell(state.fallback), "retry in {state.retry}"]
     }
+
+    rows.push(with_mode(state_table, mode, other))
   }
 
   line_up(rows)
+}
+
+// If the table has modes, they're the second column.
+pub fn with_mode(state_table: Table, mode: Str, take row: List<Text>) -> List<Text> {
+  if state_table.has_modes() { row.insert(1, mode) }
+  row
 }
 
 // A wider cell, such as a form letter, pushes along the rest of its own row and no other.
 const max_column_width = 40
 
 fn line_up(rows: [List<Text>]) -> Text {
-  var widths = [0; 5], lines = ""
+  var widths = [0; 6], lines = ""
   for row in rows {
     for column, cell in row {
       width = unicode.display_width(cell)

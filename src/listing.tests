@@ -1,3 +1,4 @@
+import ./helpers
 import ./states { Move, State }
 
 // How many characters are in each cell of a state that can be long.
@@ -21,3 +22,13 @@ test "each row is listed in full, with no more padding than a screen holds" (all
   expect lines.map(line => line.words().list().join(" ")) == expected
   expect lines.all(line => line.count(" ") <= 120)
 }
+
+expect text(helpers.switching_table()) == """
+  state  mode   pending keys  key           commits    next
+  0      kana   ""            ;             ""         2
+  0      kana   ""            (other)       (the key)  0
+  1      plain  ""            (other)       (the key)  1
+  2      kana   ;             k             ""         0
+  2      kana   ;             (other, end)  !          retry in 1
+
+  """

@@ -38,3 +38,15 @@ expect replayed("", "a \u{1b}") == """
   """
 
 expect replayed("a -> b", "") == "key    committed  pending  pending keys\n(end)"
+
+test "a row's mode is that of its pending keys, and the last row's follows the last match" {
+  var lines = List<Text>()
+  write(helpers.switching_table(), ";k;".char_list(), line => lines.push(line))
+  expect lines.join("\n") == """
+    key    mode   committed  pending  pending keys
+    ;      kana              !        ;
+    k      kana
+    ;      kana              !        ;
+    (end)  plain  !
+    """
+}
