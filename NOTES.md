@@ -39,10 +39,10 @@
   or both are for every mode.
 - All the mistakes in all the files are reported, in order of file and line, but only one for each
   line, and only the first loop. A line with a mistake gives no rule, so a later line doesn't count as
-  repeating it, and it switches to nothing. The exception is a rule whose only mistake is to switch to
-  a mode that has no heading.
-- A `start` with a mistake chooses no mode, but another in its file is still a second one. A `start`
-  that a later file overrides has to name a heading too, and doesn't make that mode reachable.
+  repeating it, and it switches to nothing. But a rule or a `start` whose only mistake is to name a mode
+  that has no heading still counts.
+- A `start` that a later file overrides has to name a heading too, and doesn't make that mode
+  reachable. A file's second `start` is a mistake even if its first is too.
 - The rules below a heading that has a mistake are checked as if they were in a mode of their own.
 - A heading lasts to the end of its file, so joining two files can put the second's first rules in it.
 - Loops are looked for after layering, so a personal rule can make one or mend one. A loop counts

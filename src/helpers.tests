@@ -1,4 +1,5 @@
-import ./rules { Rules }
+import ./modes { Modes }
+import ./rules { Layer, Rules }
 import ./states { Table }
 import ./table_file
 
@@ -7,6 +8,19 @@ pub fn rules_of(source: Str) -> Rules {
   layer = rules.parse("test", source.replace(";", "\n"))
   expect layer.mistakes.is_empty()
   layer.rules
+}
+
+// The same for several files, with a bar between them. They're named 1, 2 and so on.
+pub fn layers_of(source: Str) -> List<Layer> {
+  files = source.split('|').list()
+  List.filled_by(files.size, at => rules.parse("{at + 1}", files[at].replace(";", "\n")))
+}
+
+// A mode needn't be reachable here.
+pub fn modes_of(source: Str) -> Modes {
+  layers = layers_of(source)
+  expect layers.all(layer => layer.mistakes.is_empty())
+  modes.combine(layers).modes
 }
 
 // In kana, `; -> ! switch plain` and `;k -> ""`. Plain has no rules.

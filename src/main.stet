@@ -5,8 +5,9 @@ import system
 import ./compiler
 import ./listing
 import ./matcher
+import ./modes { Modes }
 import ./replay
-import ./rules { Layer, Rules }
+import ./rules { Layer }
 import ./states { Table }
 import ./table_file
 import ./words
@@ -66,24 +67,24 @@ fn read_bytes(file: cli.File) -> List<u8> {
 
 fn read_layer(file: cli.File) -> Layer { rules.parse(file.text(), read_bytes(file)) }
 
-fn read_layers(files: [cli.File]) -> Rules {
+fn read_layers(files: [cli.File]) -> Modes {
   // Every file is read once, and they're layered in the order that they were named.
   claim before read_layer(file) { files.get(read_layer.calls.size) == file }
-  claim before rules.combine(layers) {
+  claim before modes.combine(layers) {
     reads = read_layer.calls
     layers.size == files.size and every at, layer in layers { reads.get(at)?.result == layer }
   }
 
   claim if succeeds {
-    last rules.combine returned layered and layered.mistakes.is_empty() and result == layered.rules
+    last modes.combine returned layered and layered.mistakes.is_empty() and result == layered.modes
   }
 
-  layered = rules.combine(files.map(file => read_layer(file)))
+  layered = modes.combine(files.map(file => read_layer(file)))
   if not layered.mistakes.is_empty() {
     fail Failure.rejected(layered.mistakes.map(mistake => "{mistake.place}: {mistake.message}"))
   }
 
-  layered.rules
+  layered.modes
 }
 
 fn describe_loop(endless: matcher.Endless) -> List<Text> {
@@ -119,7 +120,10 @@ fn save_table(take state_table: Table, out: Path?) {
 fn run_compile(files: [cli.File], out: Path?) {
   // The only table that's saved is the one that these files compiled to.
   claim before read_layers(named) { named == files }
-  claim before compiler.compile(given) { last read_layers returned layered and given == layered }
+  claim before compiler.compile(given) {
+    last read_layers returned layered and given == layered.rules[states.start]
+  }
+
   claim before save_table(saved, _) {
     last compiler.compile returned compiled and identical(saved, compiled)
   }
@@ -139,7 +143,7 @@ fn run_compile(files: [cli.File], out: Path?) {
     }
   }
 
-  state_table = compiler.compile(layered) catch endless {
+  state_table = compiler.compile(layered.rules[states.start]) catch endless {
     fail Failure.rejected(describe_loop(endless))
   }
 

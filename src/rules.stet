@@ -18,8 +18,17 @@ pub type Rules = Map<Keys, Rule>
 
 pub data Mistake { place: Place, message: Text }
 
-// The rules of one file. It can only be used if it has no mistakes.
-pub data Layer { rules: Rules, mistakes: List<Mistake> }
+// A mode's name, and where it was written.
+pub data Mention { name: Text, place: Place }
+
+// What one file says. It can only be used if it has no mistakes.
+pub data Layer {
+  rules: Rules = Map(),                 // Those above the first heading, which are for every mode.
+  own_rules: Map<Text, Rules> = Map(),  // Those below the headings, by their mode's name.
+  headings: List<Mention> = [],
+  start: Mention? = none,
+  mistakes: List<Mistake> = [],
+}
 
 type LineError =
   | not_utf8
@@ -29,6 +38,10 @@ type LineError =
   | no_keys
   | unprintable_key(Char)
   | repeated(Place)
+  | not_one_name(keyword: Text)
+  | bad_name
+  | unprintable_name(Char)
+  | second_start(Place)
 
 fn LineError.message(self) -> Text {
   match self {
@@ -38,23 +51,38 @@ fn LineError.message(self) -> Text {
     :not_a_rule => "expected `KEYS -> TEXT`, or `KEYS -> TEXT keep KEYS`"
     :no_keys => "a rule needs at least one key to match"
     :unprintable_key(key) =>
-      "unprintable U+{Int(key).hex(4).upper_ascii()} in keys that aren't quoted"
-        + " (remove it, or quote the word)"
+      "unprintable {code_point(key)} in keys that aren't quoted (remove it, or quote the word)"
     :repeated(first) => "these keys already have a rule, on line {first.line}"
+    :not_one_name(keyword) => "expected `{keyword} NAME`"
+    :bad_name => "a mode's name can't be quoted, or be ->"
+    :unprintable_name(c) => "unprintable {code_point(c)} in a mode's name"
+    :second_start(first) => "this file already has a `start`, on line {first.line}"
   }
 }
 
+fn code_point(c: Char) -> Text { "U+{Int(c).hex(4).upper_ascii()}" }
+
+// Where the next rule goes. Below a heading that has a mistake, rules are only checked.
+type Section = every_mode | mode(Text) | misnamed(Rules)
+
+type Reader { layer: Layer = Layer {}, section: Section = :every_mode, first_start: Place? = none }
+
 // Reads a rule file, which has at most one rule on each line. `file` names it in messages.
 pub fn parse(file: Str, source: [u8]) -> Layer {
-  var layer = Layer { rules: Map(), mistakes: [] }
+  var reader = Reader {}
   for index, line in split_lines(source) {
     place = Place { file, line: index + 1 }
-    add_line(edit layer.rules, line, place) catch error {
-      layer.mistakes.push(Mistake { place, message: error.message() })
+    reader.add_line(line, place) catch error {
+      reader.layer.mistakes.push(Mistake { place, message: error.message() })
+      if is_meant_as_heading(line.utf8_lossy()) { reader.section = :misnamed(Map()) }
     }
   }
 
-  layer
+  take reader.layer
+}
+
+fn is_meant_as_heading(line: Str) -> Bool {
+  words.begins_with(line, ["mode"]) and not words.begins_with(line, ["mode", "->"])
 }
 
 // These are all of Unicode's. If one were left out, a comment would hide the rules that follow it.
@@ -87,14 +115,37 @@ fn split_lines(source: [u8]) -> List<[u8]> {
   lines
 }
 
-fn add_line(edit rules: Rules, line: [u8], place: Place) {
+fn Reader.add_line(edit self, line: [u8], place: Place) {
   source = line.utf8() else fail LineError.not_utf8
   if words.begins_with(source, ["#", "->"]) { fail LineError.unquoted_hash }
   line_words = words.split(source) catch error { fail LineError.bad_word(error) }
-  if line_words.is_empty() { return }
+  match line_words {
+    [] => {}
+    [_, arrow, ..] if arrow.is_keyword("->") => @add_rule(line_words, place)
+    [first, ..] if first.is_keyword("mode") => {
+      name = only_name("mode", line_words[1..])
+      @layer.headings.push(Mention { name, place })
+      @section = :mode(name)
+    }
+    [first, ..] if first.is_keyword("start") => {
+      if @first_start is some(earlier) { fail LineError.second_start(earlier) }
+      @first_start = place
+      @layer.start = Mention { name: only_name("start", line_words[1..]), place }
+    }
+    else => fail LineError.not_a_rule
+  }
+}
 
-  [matched, arrow, text, ..] = line_words else fail LineError.not_a_rule
-  if not arrow.is_keyword("->") { fail LineError.not_a_rule }
+// Reads the words that follow a keyword.
+fn only_name(keyword: Str, rest: [words.Word]) -> Text {
+  [word] = rest else fail LineError.not_one_name(keyword)
+  if word.first_unprintable() is some(c) { fail LineError.unprintable_name(c) }
+  if word.is_quoted or not words.is_name(word.chars) { fail LineError.bad_name }
+  Text.from_chars(word.chars)
+}
+
+fn Reader.add_rule(edit self, line_words: [words.Word], place: Place) {
+  [matched, _, text, ..] = line_words else fail LineError.not_a_rule
   kept = match line_words[3..] {
     [] => words.Word { chars: [], is_quoted: false }
     [keep, keys] if keep.is_keyword("keep") => keys
@@ -106,8 +157,17 @@ fn add_line(edit rules: Rules, line: [u8], place: Place) {
   if unprintable is some(key) { fail LineError.unprintable_key(key) }
 
   keys = Keys.of(copy matched.chars) else fail LineError.no_keys
+  rule = Rule { text: text.chars, kept: kept.chars, place }
+  match edit @section {
+    :every_mode => add_once(edit @layer.rules, keys, rule)
+    :mode(name) => add_once(edit @layer.own_rules.get_or_insert(name, Map()), keys, rule)
+    :misnamed(unused) => add_once(edit unused, keys, rule)
+  }
+}
+
+fn add_once(edit rules: Rules, take keys: Keys, take rule: Rule) {
   if rules.get(keys) is some(first) { fail LineError.repeated(first.place) }
-  rules[keys] = Rule { text: text.chars, kept: kept.chars, place }
+  rules[keys] = rule
 }
 
 // Lays personal rules over shared ones.
@@ -118,34 +178,6 @@ pub fn overlay(take shared_rules: Rules, personal_rules: Rules) -> Rules {
 
   for keys, rule in personal_rules { shared_rules[keys] = rule }
   shared_rules
-}
-
-// Lays each file's rules over those of the files before it, and gathers all their mistakes.
-pub fn combine(take layers: List<Layer>) -> Layer {
-  // The last file that has a rule for some keys decides them.
-  claim every keys: Keys {
-    every at, layer in old layers {
-      is_replaced = (old layers)[at + 1..].any(later => later.rules.has(keys))
-      if layer.rules.has(keys) and not is_replaced {
-        result.rules.get(keys) == layer.rules.get(keys)
-      }
-    }
-  }
-
-  // No keys lose their rule, and none gain one from nowhere.
-  claim every keys: Keys {
-    result.rules.has(keys) == (old layers).any(layer => layer.rules.has(keys))
-  }
-
-  claim result.mistakes == (old layers).flat_map(layer => layer.mistakes)
-
-  var combined = Layer { rules: Map(), mistakes: [] }
-  for at, layer in take layers {
-    combined.rules = overlay(take combined.rules, layer.rules)
-    combined.mistakes.extend(layer.mistakes)
-  }
-
-  combined
 }
 
 // Writes a rule as a line of a rule file.

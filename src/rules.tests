@@ -50,6 +50,46 @@ test "a bare # and unprintable keys are reported along with the other mistakes" 
   ]
 }
 
+test "mode and start can still be keys, and the words of the syntax can be names" {
+  layer = parse("f", "mode -> x\nstart -> switch\nmode start # Why not?\nstart mode\nmode a#\"")
+  expect layer.mistakes.is_empty()
+  expect listed(layer.rules) == ["f:1 mode -> x", "f:2 start -> switch"]
+  expect layer.headings.map(heading => "{heading.place} {heading.name}") == ["f:3 start", `f:5 a#"`]
+  expect layer.start?.name == "mode"
+}
+
+test "a name is one unquoted word, with no unprintable character" {
+  keyword = each("mode", "start")
+  (name, message) = each(
+    ("", "expected `{keyword} NAME`"),
+    ("#1", "expected `{keyword} NAME`"),
+    ("old kana", "expected `{keyword} NAME`"),
+    (`"kana"`, "a mode's name can't be quoted, or be ->"),
+    ("ka\u{200b}na", "unprintable U+200B in a mode's name"),
+  )
+  expect mistakes("{keyword} {name}") == ["f:1 {message}"]
+}
+
+test "a quoted keyword or a lone arrow makes no heading" {
+  line = each(`"mode" kana`, `"start" kana`, "Mode kana", "mode ->", "start ->")
+  expect mistakes(line) == ["f:1 expected `KEYS -> TEXT`, or `KEYS -> TEXT keep KEYS`"]
+}
+
+test "a file has at most one start" {
+  expect mistakes("start a\nmode a\nstart a") == ["f:3 this file already has a `start`, on line 1"]
+}
+
+test "keys are only repeated within one mode, or among the rules for every mode" {
+  expect mistakes("k -> 1\nmode a\nk -> 2\nmode b\nk -> 3\nmode a\nk -> 4")
+    == ["f:7 these keys already have a rule, on line 3"]
+}
+
+test "the rules below a bad heading only repeat each other" {
+  heading = each(`mode "b"`.bytes, `mode "b`.bytes, "mode".bytes, concat(["mode ", [0x82]])[..])
+  source = concat(["mode a\nk -> 1\n", heading, "\nk -> 2\nk -> 3\n", heading, "\nk -> 4"])
+  expect parse("f", source).mistakes.map(mistake => mistake.place.line) == [3, 5, 6]
+}
+
 test "a spelled rule reads back" (keys: Keys, text: List<Char>, kept: List<Char>) {
   rule = Rule { text, kept, place: Place { file: "f", line: 1 } }
   expect parse("f", spell(keys, rule)).rules.get(keys) == rule

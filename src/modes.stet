@@ -1,0 +1,167 @@
+// Layers the rule files into one set of rules for each mode, and checks the names that they use.
+import ./rules { Keys, Layer, Mention, Mistake, Rule, Rules }
+import ./states { start, unnamed }
+
+// The modes are numbered as in a table, so the starting one is first.
+pub type Modes {
+  pub readonly names: List<Text>,
+  pub readonly rules: List<Rules>,
+  pub readonly numbers: Map<Text, Size>,
+}
+  claim start < @names.size and @rules.size == @names.size
+  claim every number, name in @names { @numbers.get(name) == number }
+  claim every name, number in @numbers { number < @names.size and @names[number] == name }
+
+// The modes can only be used if there are no mistakes.
+pub data Layered { modes: Modes, mistakes: List<Mistake> }
+
+// Lays each file's rules over those of the files before it, and gathers all their mistakes.
+pub fn combine(layers: [Layer]) -> Layered {
+  claim every number, name in result.modes.names {
+    is_layered(result.modes.rules[number], layers, name)
+  }
+
+  claim result.modes.names[start] == starting_mode(layers)
+  claim every layer in layers {
+    every heading in layer.headings { result.modes.numbers.has(heading.name) }
+  }
+
+  claim every layer in layers {
+    every mistake in layer.mistakes { result.mistakes.has(mistake) }
+  }
+
+  claim if are_names_right(layers) {
+    result.mistakes == layers.flat_map(layer => layer.mistakes)
+  } else {
+    not result.mistakes.is_empty()
+  }
+
+  // The other modes are sorted, so that the order of the headings makes no difference.
+  var names: List<Text> = [starting_mode(layers)]
+  var numbers = Map<Text, Size>()
+  numbers[names[start]] = start
+  for name in headed_modes(layers).keys().sorted() {
+    if numbers.has(name) { continue }
+    numbers[name] = names.size
+    names.push(name)
+  }
+
+  layered = names.map(name => rules_for(layers, name))
+  Layered { modes: Modes { names, rules: layered, numbers }, mistakes: all_mistakes(layers) }
+}
+
+// Within one file, a mode's own rule comes before the one for every mode.
+spec fn rule_in(layer: Layer, mode: Text, keys: Keys) -> Rule? {
+  if layer.own_rules.get(mode) is some(own) and own.has(keys) { return own.get(keys) }
+  layer.rules.get(keys)
+}
+
+spec fn is_layered(layered: Rules, layers: [Layer], mode: Text) -> Bool {
+  // The last file that has a rule for some keys decides them.
+  is_last_used = every keys: Keys {
+    every at, layer in layers {
+      is_replaced = layers[at + 1..].any(later => rule_in(later, mode, keys) is not none)
+      if rule_in(layer, mode, keys) is not none and not is_replaced {
+        layered.get(keys) == rule_in(layer, mode, keys)
+      }
+    }
+  }
+
+  // No keys lose their rule, and none gain one from nowhere, or from another mode.
+  is_last_used and every keys: Keys {
+    layered.has(keys) == layers.any(layer => rule_in(layer, mode, keys) is not none)
+  }
+}
+
+fn rules_for(layers: [Layer], mode: Text) -> Rules {
+  claim is_layered(result, layers, mode)
+
+  var layered: Rules = Map()
+  for layer in layers {
+    layered = rules.overlay(take layered, layer.rules)
+    if layer.own_rules.get(mode) is some(own) { layered = rules.overlay(take layered, own) }
+  }
+
+  layered
+}
+
+fn starting_mode(layers: [Layer]) -> Text {
+  // The last file with a `start` decides.
+  claim every at, layer in layers {
+    if layer.start is some(chosen) and layers[at + 1..].all(later => later.start is none) {
+      result == chosen.name
+    }
+  }
+
+  // If there's none, the first heading does.
+  claim if layers.all(layer => layer.start is none) {
+    every at, layer in layers {
+      if layer.headings.size > 0 and layers[..at].all(earlier => earlier.headings.is_empty()) {
+        result == layer.headings[0].name
+      }
+    }
+  }
+
+  claim if layers.all(layer => layer.start is none and layer.headings.is_empty()) {
+    result == unnamed
+  }
+
+  for layer in reverse layers {
+    if layer.start is some(chosen) { return chosen.name }
+  }
+
+  for layer in layers {
+    if layer.headings.first() is some(heading) { return heading.name }
+  }
+
+  unnamed
+}
+
+fn headed_modes(layers: [Layer]) -> Set<Text> {
+  claim every name: Text { result.has(name) == has_heading(layers, name) }
+
+  var headed = Set<Text>()
+  for layer in layers {
+    for heading in layer.headings { headed.add(heading.name) }
+  }
+
+  headed
+}
+
+spec fn has_heading(layers: [Layer], name: Text) -> Bool {
+  any layer in layers {
+    any heading in layer.headings { heading.name == name }
+  }
+}
+
+// Whether each `start` names a heading.
+spec fn are_names_right(layers: [Layer]) -> Bool {
+  every layer in layers {
+    if layer.start is some(chosen) { has_heading(layers, chosen.name) }
+  }
+}
+
+// Each file's own mistakes, along with those in its names, in order of their lines.
+fn all_mistakes(layers: [Layer]) -> List<Mistake> {
+  headed = headed_modes(layers)
+  var mistakes = List<Mistake>()
+  for layer in layers {
+    var misnamed = List<Mistake>()
+    if layer.start is some(chosen) and not headed.has(chosen.name) {
+      misnamed.push(no_heading(chosen))
+    }
+
+    mistakes.extend(merged(layer.mistakes, misnamed))
+  }
+
+  mistakes
+}
+
+fn no_heading(mention: Mention) -> Mistake {
+  Mistake { place: mention.place, message: "no file has the heading `mode {mention.name}`" }
+}
+
+// `mistakes` are already in order.
+fn merged(mistakes: [Mistake], more: [Mistake]) -> List<Mistake> {
+  if more.is_empty() { mistakes } else { (mistakes + more).sorted_by(each => each.place.line) }
+}

@@ -1,0 +1,46 @@
+import ./helpers { layers_of, modes_of }
+
+// Each mode's name, and the text of its rules in order of their keys.
+fn listed(source: Str) -> Text {
+  layered = modes_of(source)
+  var lines = List<Text>()
+  for number, name in layered.names {
+    own = layered.rules[number]
+    lines.push("{name}:{own.keys().sorted().map(keys => Text.from_chars(own[keys].text)).join("")}")
+  }
+
+  lines.join(" ")
+}
+
+test listed {
+  "a -> 1 | b -> 2"                              => ":12"
+  "mode x"                                       => "x:"
+
+  // A heading lasts to the next one, or to the end of its file.
+  "a -> 1; mode x; b -> 2; mode y; c -> 3 | d -> 4" => "x:124 y:134"
+  "mode x; a -> 1; mode y; mode x; b -> 2 | mode x; c -> 3" => "x:123 y:"
+
+  // In one file the mode's own rule wins, and otherwise the last file's.
+  "a -> 1; mode x; a -> 2; mode y"               => "x:2 y:1"
+  "mode x; a -> 1; mode y | a -> 2"              => "x:2 y:2"
+  "a -> 1 | mode x; a -> 2; mode y"              => "x:2 y:1"
+  "mode x; a -> 1; mode y; a -> 2 | mode y; a -> 3" => "x:1 y:3"
+
+  // The starting mode is first, and the others are sorted.
+  "a -> 1 | mode z; mode y | mode x"             => "z:1 x:1 y:1"
+  "start y | mode x; mode y"                     => "y: x:"
+  "mode x; start z; mode y | mode z; start y | " => "y: x: z:"
+  "mode x; mode X"                               => "x: X:"
+}
+
+fn mistakes(source: Str) -> List<Text> {
+  combine(layers_of(source)).mistakes.map(mistake => "{mistake.place} {mistake.message}")
+}
+
+test "a start has to name a heading, even if a later file overrides it" {
+  expect mistakes("a; start X; b | mode x; start x") == [
+    "1:1 expected `KEYS -> TEXT`, or `KEYS -> TEXT keep KEYS`",
+    "1:2 no file has the heading `mode X`",
+    "1:3 expected `KEYS -> TEXT`, or `KEYS -> TEXT keep KEYS`",
+  ]
+}
