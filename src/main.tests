@@ -140,6 +140,28 @@ test "the mistakes in every file are reported" with scenarios {
   })
 }
 
+test "a switch to a mode that has no heading is reported" with scenarios {
+  with_tool(() => {
+    write_file("kana.rules", "mode kana\nka -> か\n;v -> \"\" switch viet\n")
+    expect run_command("compile kana.rules") == CommandResult {
+      exit_code: 1,
+      stderr: "keytable: kana.rules:3: no file has the heading `mode viet`\n",
+    }
+  })
+}
+
+test "a misspelled heading can't silently lose my rules" with scenarios {
+  with_tool(() => {
+    write_file("kana.rules", "mode kana\nka -> か\n")
+    write_file("mine.rules", "! -> ！\nmode kanna\nka -> カ\n")
+    expect run_command("compile kana.rules mine.rules") == CommandResult {
+      exit_code: 1,
+      stderr: "keytable: mine.rules:2: no rule switches to the mode kanna, and typing doesn't start"
+        + " in it\n",
+    }
+  })
+}
+
 test "a loop through two layers is rejected, and the old table is left alone" with scenarios {
   with_tool(() => {
     write_file("mine", "t -> \"\" keep tt\n")

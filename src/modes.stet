@@ -134,21 +134,48 @@ spec fn has_heading(layers: [Layer], name: Text) -> Bool {
   }
 }
 
-// Whether each `start` names a heading.
+// Whether each `switch` and `start` names a heading, and each mode starts or is switched to.
 spec fn are_names_right(layers: [Layer]) -> Bool {
   every layer in layers {
-    if layer.start is some(chosen) { has_heading(layers, chosen.name) }
+    (every switch in layer.switches { has_heading(layers, switch.name) })
+      and (if layer.start is some(chosen) { has_heading(layers, chosen.name) })
+      and every heading in layer.headings { is_entered(layers, heading.name) }
   }
+}
+
+spec fn is_entered(layers: [Layer], name: Text) -> Bool {
+  name == starting_mode(layers) or any layer in layers {
+    any switch in layer.switches { switch.name == name }
+  }
+}
+
+fn entered_modes(layers: [Layer]) -> Set<Text> {
+  claim every name: Text { result.has(name) == is_entered(layers, name) }
+
+  var entered = Set<Text>()
+  entered.add(starting_mode(layers))
+  for layer in layers {
+    for switch in layer.switches { entered.add(switch.name) }
+  }
+
+  entered
 }
 
 // Each file's own mistakes, along with those in its names, in order of their lines.
 fn all_mistakes(layers: [Layer]) -> List<Mistake> {
   headed = headed_modes(layers)
-  var mistakes = List<Mistake>()
+  entered = entered_modes(layers)
+  var mistakes = List<Mistake>(), reported = Set<Text>()
   for layer in layers {
-    var misnamed = List<Mistake>()
+    var misnamed = layer.switches.filter(switch => not headed.has(switch.name)).map(no_heading)
     if layer.start is some(chosen) and not headed.has(chosen.name) {
       misnamed.push(no_heading(chosen))
+    }
+
+    for heading in layer.headings {
+      if entered.has(heading.name) or reported.has(heading.name) { continue }
+      misnamed.push(never_entered(heading))
+      reported.add(heading.name)
     }
 
     mistakes.extend(merged(layer.mistakes, misnamed))
@@ -159,6 +186,11 @@ fn all_mistakes(layers: [Layer]) -> List<Mistake> {
 
 fn no_heading(mention: Mention) -> Mistake {
   Mistake { place: mention.place, message: "no file has the heading `mode {mention.name}`" }
+}
+
+fn never_entered(heading: Mention) -> Mistake {
+  message = "no rule switches to the mode {heading.name}, and typing doesn't start in it"
+  Mistake { place: heading.place, message }
 }
 
 // `mistakes` are already in order.

@@ -44,3 +44,32 @@ test "a start has to name a heading, even if a later file overrides it" {
     "1:3 expected `KEYS -> TEXT`, or `KEYS -> TEXT keep KEYS`",
   ]
 }
+
+test "a switch has to name a heading, even if its rule is replaced" {
+  expect mistakes("a -> 1 switch y; mode x; b -> 2 switch X | a -> 3; c -> 4 switch x")
+    == ["1:1 no file has the heading `mode y`", "1:3 no file has the heading `mode X`"]
+  expect mistakes("a -> 1 switch x") == ["1:1 no file has the heading `mode x`"]
+}
+
+test "a mode that can't be entered is reported once, at its first heading" {
+  message = "no rule switches to the mode y, and typing doesn't start in it"
+  expect mistakes("mode x | a -> 1; mode y; mode y | mode y") == ["2:2 {message}"]
+  expect mistakes("mode y | mode x; start x") == ["1:1 {message}"]
+  expect mistakes("mode x; mode y; start y | start x") == ["1:2 {message}"]
+}
+
+test "any rule's switch is a way into a mode" {
+  source = each(
+    "a -> 1 switch y | mode x | mode y",
+    "mode x; a -> 1 switch y; mode y | a -> 2",
+    "a -> 1 switch y; mode x; a -> 2; mode y; a -> 3",
+    "mode x; mode y; a -> 1 switch y",
+  )
+  expect mistakes(source).is_empty()
+}
+
+test "mistakes in names come in order with the others, one to a line" {
+  source = "mode x; mode y; a; a -> 1 switch z; start z; start z | b; mode \"w\"; b -> 1 switch z"
+  expect mistakes(source + " | start x").map(mistake => copy mistake.cut(' ').0)
+    == ["1:2", "1:3", "1:4", "1:5", "1:6", "2:1", "2:2", "2:3"]
+}

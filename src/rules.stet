@@ -11,7 +11,8 @@ Place is Shown {
 }
 
 // What a match does: it commits `text`, and puts `kept` in front of the keys that are still unread.
-pub data Rule { text: List<Char>, kept: List<Char>, place: Place }
+// If it has a `switch`, all of those are matched in the mode of that name.
+pub data Rule { text: List<Char>, kept: List<Char>, switch: Text? = none, place: Place }
 
 // Each rule, by the keys that it matches.
 pub type Rules = Map<Keys, Rule>
@@ -26,6 +27,7 @@ pub data Layer {
   rules: Rules = Map(),                 // Those above the first heading, which are for every mode.
   own_rules: Map<Text, Rules> = Map(),  // Those below the headings, by their mode's name.
   headings: List<Mention> = [],
+  switches: List<Mention> = [],
   start: Mention? = none,
   mistakes: List<Mistake> = [],
 }
@@ -53,7 +55,7 @@ fn LineError.message(self) -> Text {
     :unprintable_key(key) =>
       "unprintable {code_point(key)} in keys that aren't quoted (remove it, or quote the word)"
     :repeated(first) => "these keys already have a rule, on line {first.line}"
-    :not_one_name(keyword) => "expected `{keyword} NAME`"
+    :not_one_name(keyword) => "expected `{keyword} NAME`, and then the end of the line"
     :bad_name => "a mode's name can't be quoted, or be ->"
     :unprintable_name(c) => "unprintable {code_point(c)} in a mode's name"
     :second_start(first) => "this file already has a `start`, on line {first.line}"
@@ -146,9 +148,14 @@ fn only_name(keyword: Str, rest: [words.Word]) -> Text {
 
 fn Reader.add_rule(edit self, line_words: [words.Word], place: Place) {
   [matched, _, text, ..] = line_words else fail LineError.not_a_rule
-  kept = match line_words[3..] {
-    [] => words.Word { chars: [], is_quoted: false }
-    [keep, keys] if keep.is_keyword("keep") => keys
+  (kept, ending) = match line_words[3..] {
+    [keep, keys, ..] if keep.is_keyword("keep") => (copy keys, line_words[5..])
+    else => (words.Word { chars: [], is_quoted: false }, line_words[3..])
+  }
+
+  switch: Text? = match ending {
+    [] => none
+    [keyword, ..] if keyword.is_keyword("switch") => only_name("switch", ending[1..])
     else => fail LineError.not_a_rule
   }
 
@@ -157,12 +164,14 @@ fn Reader.add_rule(edit self, line_words: [words.Word], place: Place) {
   if unprintable is some(key) { fail LineError.unprintable_key(key) }
 
   keys = Keys.of(copy matched.chars) else fail LineError.no_keys
-  rule = Rule { text: text.chars, kept: kept.chars, place }
+  rule = Rule { text: text.chars, kept: kept.chars, switch, place }
   match edit @section {
     :every_mode => add_once(edit @layer.rules, keys, rule)
     :mode(name) => add_once(edit @layer.own_rules.get_or_insert(name, Map()), keys, rule)
     :misnamed(unused) => add_once(edit unused, keys, rule)
   }
+
+  if switch is some(name) { @layer.switches.push(Mention { name, place }) }
 }
 
 fn add_once(edit rules: Rules, take keys: Keys, take rule: Rule) {
@@ -182,6 +191,8 @@ pub fn overlay(take shared_rules: Rules, personal_rules: Rules) -> Rules {
 
 // Writes a rule as a line of a rule file.
 pub fn spell(keys: [Char], rule: Rule) -> Text {
-  line = "{words.spell(keys)} -> {words.spell(rule.text)}"
-  if rule.kept.is_empty() { line } else { "{line} keep {words.spell(rule.kept)}" }
+  var line = "{words.spell(keys)} -> {words.spell(rule.text)}"
+  if not rule.kept.is_empty() { line.add(" keep {words.spell(rule.kept)}") }
+  if rule.switch is some(name) { line.add(" switch {name}") }
+  line
 }

@@ -59,15 +59,34 @@ test "mode and start can still be keys, and the words of the syntax can be names
 }
 
 test "a name is one unquoted word, with no unprintable character" {
-  keyword = each("mode", "start")
+  (before, keyword) = each(("", "mode"), ("", "start"), ("a -> b keep c", "switch"))
   (name, message) = each(
-    ("", "expected `{keyword} NAME`"),
-    ("#1", "expected `{keyword} NAME`"),
-    ("old kana", "expected `{keyword} NAME`"),
+    ("", "expected `{keyword} NAME`, and then the end of the line"),
+    ("#1", "expected `{keyword} NAME`, and then the end of the line"),
+    ("old kana", "expected `{keyword} NAME`, and then the end of the line"),
     (`"kana"`, "a mode's name can't be quoted, or be ->"),
     ("ka\u{200b}na", "unprintable U+200B in a mode's name"),
   )
-  expect mistakes("{keyword} {name}") == ["f:1 {message}"]
+  expect mistakes("{before} {keyword} {name}") == ["f:1 {message}"]
+}
+
+test "a rule may end with a switch, after any kept keys" {
+  line = each("a -> b switch c", "a -> b keep c switch d", "a -> switch keep switch switch keep")
+  expect listed(parse("f", line).rules) == ["f:1 {line}"]
+}
+
+test "a switch anywhere else is a mistake" {
+  line = each(
+    "a -> b switch c keep d",
+    "a -> b switch c switch d",
+    "a -> b switch ->",
+    `a -> b "switch" c`,
+    "a -> switch c",
+    "a -> b keep switch c",
+    "switch c",
+  )
+  layer = parse("f", line)
+  expect layer.rules.is_empty() and layer.switches.is_empty() and layer.mistakes.size == 1
 }
 
 test "a quoted keyword or a lone arrow makes no heading" {
