@@ -1,95 +1,144 @@
 // Checks a finished table against its rules, using nothing from the compiler. It tries a finite set
 // of typings, and a proof shows that a table that passes is right for every typing.
-import ./meaning { Steps, first_text, has_rule, is_decided, left_over, same_match }
+import ./meaning {
+  Steps, first_text, has_rule, is_decided, is_mode, left_over, next_mode, rules_in,
+}
+import ./modes { Modes }
 import ./rules { Rules }
-import ./states { Chars, Table, start }
+import ./states { Chars, Table }
 
 part proofs/audit
 
-// Whether the table's final text for these keys is what the rules say. If a rule matches at the
-// front, that's the text of the longest, and then whatever its kept keys and the rest make. If none
-// does, it's the first key, and then whatever the rest make.
-pub spec fn obeys(state_table: Table, rules: Rules, keys: [Char]) -> Bool {
-  if keys.is_empty() { return state_table.text_of(start, keys).is_empty() }
-  state_table.text_of(start, keys)
-    == first_text(rules, keys) + state_table.text_of(start, left_over(rules, keys))
+// Whether the table's final text and last mode are what the rules say, if these keys are typed in
+// `mode`. If one of that mode's rules matches at the front, the text is that of the longest, and
+// then whatever its kept keys and the rest make in the mode that follows it. If none does, it's the
+// first key, and then whatever the rest make.
+pub spec fn obeys(state_table: Table, modes: Modes, mode: Int, keys: [Char]) -> Bool {
+  text = state_table.text_of(mode, keys)
+  if keys.is_empty() {
+    return text.is_empty() and state_table.last_mode(mode, keys) == mode
+  }
+
+  next = next_mode(modes, mode, keys)
+  left = left_over(rules_in(modes, mode), keys)
+  text == first_text(rules_in(modes, mode), keys) + state_table.text_of(next, left)
+    and state_table.last_mode(mode, keys) == state_table.last_mode(next, left)
 }
 
-// Whether the table's pending keys are what the rules say. If the first match is decided, they're
-// those of the keys that it leaves. If it isn't, all the keys are pending.
-pub spec fn shows_pending(state_table: Table, rules: Rules, keys: [Char]) -> Bool {
-  state_table.pending_after(start, keys)
-    == if is_decided(rules, keys) {
-      state_table.pending_after(start, left_over(rules, keys))
-    } else {
-      keys
-    }
+// Whether the table's pending keys and their mode are what the rules say. If the first match is
+// decided, they're those of the keys that it leaves. If it isn't, all the keys are pending.
+pub spec fn shows_pending(state_table: Table, modes: Modes, mode: Int, keys: [Char]) -> Bool {
+  pending = state_table.pending_after(mode, keys)
+  shown_mode = state_table.mode_after(mode, keys)
+  if not is_decided(rules_in(modes, mode), keys) { return pending == keys and shown_mode == mode }
+  next = next_mode(modes, mode, keys)
+  left = left_over(rules_in(modes, mode), keys)
+  pending == state_table.pending_after(next, left)
+    and shown_mode == state_table.mode_after(next, left)
+}
+
+spec fn is_right_in(state_table: Table, modes: Modes, mode: Int) -> Bool {
+  (every keys: Chars { obeys(state_table, modes, mode, keys.chars) })
+    and every keys: Chars { shows_pending(state_table, modes, mode, keys.chars) }
+}
+
+pub spec fn always_obeys(state_table: Table, modes: Modes) -> Bool {
+  every mode in 0..modes.names.size { is_right_in(state_table, modes, mode) }
+}
+
+pub spec fn has_the_text(state_table: Table, modes: Modes, mode: Int, keys: [Char]) -> Bool {
+  meaning.makes(
+    modes,
+    mode,
+    keys,
+    state_table.text_of(mode, keys),
+    state_table.last_mode(mode, keys),
+  )
+}
+
+pub spec fn has_the_pending_keys(
+  state_table: Table,
+  modes: Modes,
+  mode: Int,
+  keys: [Char],
+) -> Bool {
+  pending = state_table.pending_after(mode, keys)
+  meaning.leaves_pending(modes, mode, keys, pending, state_table.mode_after(mode, keys))
 }
 
 // `obeys` speaks of one match, so it only fixes the text of keys that are used up in the end.
-pub proof fn has_the_whole_text(state_table: Table, rules: Rules, keys: [Char]) {
-  require every typing: Chars { obeys(state_table, rules, typing.chars) }
-  require meaning.ends(rules, keys)
-  claim meaning.makes(rules, keys, state_table.text_of(start, keys))
+pub proof fn text_follows(state_table: Table, modes: Modes, mode: Int, keys: [Char]) {
+  require always_obeys(state_table, modes), is_mode(modes, mode), meaning.ends(modes, mode, keys)
+  claim has_the_text(state_table, modes, mode, keys)
 
   prove every steps: Steps {
-    if meaning.ends_within(rules, keys, steps.count) {
-      meaning.text_within(rules, keys, steps.count) == state_table.text_of(start, keys)
+    if meaning.ends_within(modes, mode, keys, steps.count) {
+      has_the_text(state_table, modes, mode, keys)
     }
   } by {
-    text_by_steps(state_table, rules, keys, steps.count)
+    text_by_steps(state_table, modes, mode, keys, steps.count)
   }
 }
 
-pub proof fn has_the_pending_keys(state_table: Table, rules: Rules, keys: [Char]) {
-  require every typing: Chars { shows_pending(state_table, rules, typing.chars) }
-  require meaning.ends(rules, keys)
-  claim meaning.leaves_pending(rules, keys, state_table.pending_after(start, keys))
+pub proof fn pending_keys_follow(state_table: Table, modes: Modes, mode: Int, keys: [Char]) {
+  require always_obeys(state_table, modes), is_mode(modes, mode), meaning.ends(modes, mode, keys)
+  claim has_the_pending_keys(state_table, modes, mode, keys)
 
-  pending = state_table.pending_after(start, keys)
   prove every steps: Steps {
-    if meaning.ends_within(rules, keys, steps.count) {
-      meaning.waiting_within(rules, keys, steps.count) == pending and not is_decided(rules, pending)
+    if meaning.ends_within(modes, mode, keys, steps.count) {
+      has_the_pending_keys(state_table, modes, mode, keys)
     }
   } by {
-    pending_by_steps(state_table, rules, keys, steps.count)
+    pending_by_steps(state_table, modes, mode, keys, steps.count)
   }
 }
 
 // Keys that are the beginning of a longer rule, and so may have to wait.
 type Partials = Set<List<Char>>
 
-pub fn passes(state_table: Table, rules: Rules) -> Bool {
+pub fn passes(state_table: Table, modes: Modes) -> Bool {
   claim if result {
-    every keys: Chars { obeys(state_table, rules, keys.chars) }
+    state_table.modes == modes.names and always_obeys(state_table, modes)
   }
 
-  claim if result {
-    every keys: Chars { shows_pending(state_table, rules, keys.chars) }
+  if state_table.modes != modes.names { return false }
+  for mode in 0..modes.names.size {
+    invariant every done in 0..mode { is_right_in(state_table, modes, done) }
+
+    if not passes_in(state_table, modes, mode) { return false }
   }
 
+  true
+}
+
+fn passes_in(state_table: Table, modes: Modes, mode: Size) -> Bool {
+  require mode < modes.names.size
+  claim if result { is_right_in(state_table, modes, mode) }
+
+  rules = modes.rules[mode]
   partials = partial_matches(rules)
   for keys, _ in rules {
     invariant every done, _ in rules {
-      _rest.has(done) or partials.has(done) or settles(state_table, rules, done)
+      _rest.has(done) or partials.has(done) or settles(state_table, modes, mode, done)
     }
 
-    if not partials.has(keys) and not is_settled(state_table, rules, keys) { return false }
+    if not partials.has(keys) and not is_settled(state_table, modes, mode, keys) { return false }
   }
 
   for keys in partials {
     invariant every done in partials {
-      _rest.has(done) or waits_well(state_table, rules, partials, done)
+      _rest.has(done) or waits_well(state_table, modes, mode, partials, done)
     }
 
-    if not can_wait(state_table, rules, partials, keys) { return false }
+    if not can_wait(state_table, modes, mode, partials, keys) { return false }
   }
 
-  prove every keys: Chars { obeys(state_table, rules, keys.chars) } by {
-    audit_suffices(state_table, rules, partials, keys.chars)
+  prove every keys: Chars { obeys(state_table, modes, mode, keys.chars) } by {
+    audit_suffices(state_table, modes, mode, partials, keys.chars)
   }
 
-  prove every keys: Chars { shows_pending(state_table, rules, keys.chars) } by {
+  prove every keys: Chars { shows_pending(state_table, modes, mode, keys.chars) } by {
+    audit_suffices(state_table, modes, mode, partials, keys.chars)
     partial_is_undecided(rules, partials, keys.chars)
   }
 
@@ -121,57 +170,81 @@ fn add_beginnings(edit partials: Partials, keys: [Char]) {
   for size in 0..keys.size { partials.add(keys[..size]) }
 }
 
-// Returns the text of the first match, and the keys that are left to match after it.
-fn first_match(rules: Rules, keys: [Char]) -> (List<Char>, List<Char>) {
-  claim result.0 == first_text(rules, keys) and result.1 == left_over(rules, keys)
+// The text of the first match, and the keys that are left to match after it, in the mode `next`.
+data FirstMatch { text: List<Char>, left: List<Char>, next: Size }
+
+fn first_match(modes: Modes, mode: Size, keys: [Char]) -> FirstMatch {
+  require mode < modes.names.size
+  claim result.text == first_text(rules_in(modes, mode), keys)
+  claim result.left == left_over(rules_in(modes, mode), keys)
+  claim result.next == next_mode(modes, mode, keys)
 
   for size in reverse 1..keys.size + 1 {
-    if rules.get(copy keys[..size]) is some(rule) { return (rule.text, rule.kept + keys[size..]) }
+    if modes.rules[mode].get(copy keys[..size]) is some(rule) {
+      return FirstMatch {
+        text: rule.text,
+        left: rule.kept + keys[size..],
+        next: modes.after(mode, rule),
+      }
+    }
   }
 
-  (keys[..min(1, keys.size)], keys[min(1, keys.size)..])
+  FirstMatch { text: keys[..min(1, keys.size)], left: keys[min(1, keys.size)..], next: mode }
 }
 
 // Whether the table acts on these keys as if their first match were over: it commits that match's
 // text, and otherwise does just what it would for the keys that are left.
-fn is_settled(state_table: Table, rules: Rules, keys: [Char]) -> Bool {
-  claim result == settles(state_table, rules, keys)
+fn is_settled(state_table: Table, modes: Modes, mode: Size, keys: [Char]) -> Bool {
+  claim result == settles(state_table, modes, mode, keys)
 
-  (text, left) = first_match(rules, keys)
-  whole = state_table.feed(keys)
-  rest = state_table.feed(left)
-  whole.next == rest.next and whole.text == text + rest.text
+  first = first_match(modes, mode, keys)
+  whole = state_table.feed(keys, mode)
+  rest = state_table.feed(first.left, first.next)
+  whole.next == rest.next and whole.text == first.text + rest.text
 }
 
 // Whether the table has this partial match as its pending keys, and is right if the input ends
 // there, or a key cuts it short.
-fn can_wait(state_table: Table, rules: Rules, partials: Partials, keys: [Char]) -> Bool {
-  claim if result { waits_well(state_table, rules, partials, keys) }
+fn can_wait(
+  state_table: Table,
+  modes: Modes,
+  mode: Size,
+  partials: Partials,
+  keys: [Char],
+) -> Bool {
+  claim if result { waits_well(state_table, modes, mode, partials, keys) }
 
-  (text, left) = first_match(rules, keys)
-  if state_table.final_text(keys) != text + state_table.final_text(left) { return false }
+  first = first_match(modes, mode, keys)
+  rest_text = state_table.final_text(first.left, first.next)
+  if state_table.final_text(keys, mode) != first.text + rest_text { return false }
 
-  own = state_table.feed(keys).next
-  if state_table.states[own].pending != keys { return false }
+  own = state_table.feed(keys, mode).next
+  state = state_table.states[own]
+  if state.pending != keys or state.mode != mode { return false }
 
-  // A key that has a move in neither of these states commits the same text as the end of the input.
-  other = state_table.feed(left).next
-  are_moves_settled(state_table, rules, partials, keys, own)
-    and (other == start or are_moves_settled(state_table, rules, partials, keys, other))
+  // A key that has a move in neither of these states commits the same text as the end of the input,
+  // and is then tried in the same mode.
+  other = state_table.feed(first.left, first.next).next
+  state_table.states[other].retry == state.retry
+    and are_moves_settled(state_table, modes, mode, partials, keys, own)
+    and (other == state.retry or are_moves_settled(state_table, modes, mode, partials, keys, other))
 }
 
 // Tries following `keys` with each key that has a move in `state`.
 fn are_moves_settled(
   state_table: Table,
-  rules: Rules,
+  modes: Modes,
+  mode: Size,
   partials: Partials,
   keys: [Char],
   state: Size,
 ) -> Bool {
-  claim if result { moves_settle(state_table, rules, partials, keys, state) }
+  claim if result {
+    moves_settle(state_table, modes, mode, partials, keys, state)
+  }
 
   state_table.states[state].moves.all((key, _) => {
     longer = keys + [key]
-    partials.has(longer) or is_settled(state_table, rules, longer)
+    partials.has(longer) or is_settled(state_table, modes, mode, longer)
   })
 }

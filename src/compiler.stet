@@ -1,53 +1,56 @@
 // Turns rules into a state table.
 import ./audit
 import ./early
-import ./matcher { Run, Trie }
+import ./matcher { Matcher, Run, Spot, root }
 import ./meaning
-import ./rules { Rules }
+import ./modes { Modes }
 import ./states { Chars, Move, State, Table, start }
 
 // Fails with `matcher.Endless` if some typing would feed keys back forever.
-pub fn compile(rules: Rules) -> Table {
-  claim if succeeds {
-    every keys: Chars { audit.obeys(result, rules, keys.chars) }
-  }
+pub fn compile(modes: Modes) -> Table {
+  claim if succeeds { result.modes == modes.names }
+  claim if succeeds { audit.always_obeys(result, modes) }
 
-  // No typing is fed back forever, and the final text is what the rules make of it.
+  // In any mode, no typing is fed back forever, and the final text and the last mode are what the
+  // rules make of it.
   claim if succeeds {
-    every keys: Chars {
-      meaning.makes(rules, keys.chars, result.text_of(start, keys.chars))
+    every mode in 0..modes.names.size {
+      every keys: Chars { audit.has_the_text(result, modes, mode, keys.chars) }
     }
   }
 
-  // The pending keys are the ones that are waiting to see whether a longer rule matches.
+  // The pending keys are the ones that are waiting to see whether a longer rule matches, and the
+  // mode is the one that they're waiting in.
   claim if succeeds {
-    every keys: Chars {
-      meaning.leaves_pending(rules, keys.chars, result.pending_after(start, keys.chars))
-    }
+    every keys: Chars { audit.has_the_pending_keys(result, modes, start, keys.chars) }
   }
 
   // Rules are only rejected for a typing that really would be fed back forever.
-  claim if fails endless { not meaning.ends(rules, endless.typed) }
+  claim if fails endless {
+    endless.mode < modes.names.size and not meaning.ends(modes, endless.mode, endless.typed)
+  }
 
   // After any typing, the committed text is exactly what no later key could change.
   claim if succeeds {
     every keys: Chars { result.commits_what_is_certain(keys.chars) }
   }
 
-  plain = plain_states(Trie.new(rules))
-  state_table = Table.from_states(early.release(plain)) else panic("each move leads to a state")
-  if not audit.passes(state_table, rules) { panic("the table doesn't do what its rules say") }
-  prove every keys: Chars {
-    meaning.makes(rules, keys.chars, state_table.text_of(start, keys.chars))
+  plain = plain_states(Matcher.new(modes))
+  state_table =
+    Table.from_states(early.release(plain), modes.names) else panic("each move leads to a state")
+  if not audit.passes(state_table, modes) { panic("the table doesn't do what its rules say") }
+  prove every mode in 0..modes.names.size {
+    every keys: Chars { audit.has_the_text(state_table, modes, mode, keys.chars) }
   } by {
-    meaning.every_typing_ends(rules, keys.chars)
-    audit.has_the_whole_text(state_table, rules, keys.chars)
+    meaning.every_typing_ends(modes, mode, keys.chars)
+    audit.text_follows(state_table, modes, mode, keys.chars)
   }
 
   prove every keys: Chars {
-    meaning.leaves_pending(rules, keys.chars, state_table.pending_after(start, keys.chars))
+    audit.has_the_pending_keys(state_table, modes, start, keys.chars)
   } by {
-    audit.has_the_pending_keys(state_table, rules, keys.chars)
+    meaning.every_typing_ends(modes, start, keys.chars)
+    audit.pending_keys_follow(state_table, modes, start, keys.chars)
   }
 
   prove every keys: Chars { state_table.commits_what_is_certain(keys.chars) } by {
@@ -61,42 +64,73 @@ pub fn compile(rules: Rules) -> Table {
 // that rule has won.
 //
 // Running the keys of every node finds every loop (see `meaning.every_typing_ends`).
-fn plain_states(trie: Trie) -> List<State> {
+fn plain_states(matcher: Matcher) -> List<State> {
   claim if succeeds {
-    every keys, _ in trie.rules { meaning.ends(trie.rules, keys) }
+    every mode in 0..matcher.tries.size { meaning.each_rule_ends(matcher.modes, mode) }
   }
 
-  claim if fails endless { not meaning.ends(trie.rules, endless.typed) }
-
-  runs = trie.nodes.map(node => trie.run(node.keys))
-  var state_of = Map<Size, Size>()
-  for index, node in trie.nodes {
-    if node.can_wait() { state_of[index] = state_of.size }
+  claim if fails endless {
+    endless.mode < matcher.tries.size
+      and not meaning.ends(matcher.modes, endless.mode, endless.typed)
   }
+
+  var runs = List<List<Run>>()
+  for mode in 0..matcher.tries.size { runs.push(runs_in(matcher, mode)) }
+
+  state_of = number_states(matcher)
 
   // What happens when typing reaches each node, up to the moment when it waits for another key.
-  arrivals = runs.map(run => {
+  arrivals = runs.map(runs_of_mode => runs_of_mode.map(run => {
     pause = run.pauses[0]
-    Move { text: run.text[..pause.text_size], next: state_of[pause.node] }
-  })
+    Move { text: run.text[..pause.text_size], next: state_of[pause.spot] }
+  }))
 
-  state_of.keys().map(index => State {
-    pending: trie.nodes[index].keys,
-    fallback: runs[index].text,
-    moves: moves_of(runs[index], trie, arrivals),
+  state_of.keys().map(spot => {
+    run = runs[spot.mode][spot.node]
+    State {
+      pending: matcher.node_at(spot).keys,
+      fallback: run.text,
+      moves: moves_of(run, matcher, arrivals),
+      mode: spot.mode,
+      retry: run.last_mode,
+    }
   })
 }
 
-// As a state's pending keys fall back, they pause at other nodes. The next key is taken by the
-// first of those that it can extend.
-fn moves_of(run: Run, trie: Trie, arrivals: [Move]) -> Map<Char, Move> {
+// Runs the keys of each of a mode's nodes.
+fn runs_in(matcher: Matcher, mode: Size) -> List<Run> {
+  require mode < matcher.tries.size
+  claim if succeeds { meaning.each_rule_ends(matcher.modes, mode) }
+  claim if fails endless {
+    endless.mode == mode and not meaning.ends(matcher.modes, mode, endless.typed)
+  }
+
+  matcher.tries[mode].nodes.map(node => matcher.run(mode, node.keys))
+}
+
+// The roots come first, so that each has the number of its mode.
+fn number_states(matcher: Matcher) -> Map<Spot, Size> {
+  var state_of = Map<Spot, Size>()
+  for mode in 0..matcher.tries.size { state_of[Spot { mode, node: root }] = mode }
+  for mode, trie in matcher.tries {
+    for index, node in trie.nodes {
+      if index != root and node.can_wait() { state_of[Spot { mode, node: index }] = state_of.size }
+    }
+  }
+
+  state_of
+}
+
+// As a state's pending keys fall back, they pause at other nodes, which may be in other modes. The
+// next key is taken by the first of those that it can extend.
+fn moves_of(run: Run, matcher: Matcher, arrivals: [List<Move>]) -> Map<Char, Move> {
   var moves = Map<Char, Move>()
   for index, pause in run.pauses {
-    // `Table.press` tries the start state by itself, so no other state repeats its moves.
-    if index > 0 and trie.nodes[pause.node].keys.is_empty() { break }
-    for key, child in trie.nodes[pause.node].children {
+    // `Table.press` tries the last mode's root by itself, so no other state repeats its moves.
+    if index > 0 and pause.spot.node == root { break }
+    for key, child in matcher.node_at(pause.spot).children {
       if moves.has(key) { continue }
-      arrival = arrivals[child]
+      arrival = arrivals[pause.spot.mode][child]
       moves[key] = Move { text: run.text[..pause.text_size] + arrival.text, next: arrival.next }
     }
   }

@@ -1,53 +1,67 @@
 import random
-import ./helpers { rules_of }
+import ./helpers { modes_of }
 import ./model { ModelRule, Progress }
 import ./matcher
-import ./rules
 
 fn typed(source: Str, keys: Str) -> Text {
-  Text.from_chars(compile(rules_of(source)).final_text(keys.char_list()))
+  Text.from_chars(compile(modes_of(source)).final_text(keys.char_list()))
 }
 
 test typed {
   // The longest rule wins, wherever it is in the file.
-  "n -> ん; na -> な; nya -> にゃ", "nyanan" => "にゃなん"
-  "nya -> にゃ; na -> な; n -> ん", "nyanan" => "にゃなん"
+  "n -> ん; na -> な; nya -> にゃ", "nyanan"     => "にゃなん"
+  "nya -> にゃ; na -> な; n -> ん", "nyanan"     => "にゃなん"
 
   // A partial match fails, or the input ends in one.
-  "n -> ん; nya -> にゃ; yo -> よ", "nyo"    => "んよ"
-  "n -> ん; nya -> にゃ", "ny?ny"            => "んy?んy"
-  "aab -> 1", "aaab"                         => "a1"
-  "", "añ"                                   => "añ"
+  "n -> ん; nya -> にゃ; yo -> よ", "nyo"        => "んよ"
+  "n -> ん; nya -> にゃ", "ny?ny"                => "んy?んy"
+  "aab -> 1", "aaab"                             => "a1"
+  "", "añ"                                       => "añ"
 
   // Kept keys begin the next match, and are committed as they are if there's none.
-  "tt -> っ keep t; te -> て", "ttett"       => "ってっt"
-  `aa -> "" keep â; âs -> ấ`, "aasaa"        => "ấâ"
+  "tt -> っ keep t; te -> て", "ttett"           => "ってっt"
+  `aa -> "" keep â; âs -> ấ`, "aasaa"            => "ấâ"
 
   // Text isn't matched again, so this is no loop.
-  "a -> aa", "aa"                            => "aaaa"
+  "a -> aa", "aa"                                => "aaaa"
+
+  // The longest rule wins, whether or not it switches.
+  "mode x; a -> 1 switch y; ab -> 2; mode y; a -> 3", "abaa" => "213"
+  "mode x; a -> 1; ab -> 2 switch y; mode y; a -> 3", "aaba" => "123"
+
+  // Kept keys are matched in the new mode, and so are keys that were already pending.
+  "mode x; a -> 1 keep b switch y; b -> 2; mode y; bc -> 3", "ac" => "13"
+  "mode x; a -> 1 switch y; abc -> 2; b -> 3; mode y; b -> 4; bd -> 5", "abd" => "15"
+  "mode x; a -> 1 switch y; abc -> 2; b -> 3; mode y; b -> 4; bd -> 5", "ab" => "14"
+
+  // The same keys in another mode are no loop.
+  "mode x; a -> 1 keep a switch y; mode y", "aa" => "1aa"
 }
 
 test "a loop is rejected, with keys that set it off" {
-  expect compile(rules_of("a -> 1; bc -> 2 keep bc")) fails matcher.Endless {
+  expect compile(modes_of("a -> 1; bc -> 2 keep bc")) fails matcher.Endless {
     typed: ['b', 'c'],
     ..,
   }
 
   // An a or a b would end this loop, but the input may stop before one comes.
-  expect compile(rules_of("a -> 1 keep a; aa -> 2; ab -> 3")) fails matcher.Endless { .. }
+  expect compile(modes_of("a -> 1 keep a; aa -> 2; ab -> 3")) fails matcher.Endless { .. }
 }
 
 test "a loop is rejected even if it makes no text" {
   source = each(`a -> "" keep a`, `a -> "" keep b; b -> "" keep a`, `abcde -> "" keep abcde`)
-  expect compile(rules_of(source)) fails matcher.Endless { .. }
+  expect compile(modes_of(source)) fails matcher.Endless { .. }
 }
 
 test "only the rules that are left after layering can make a loop" {
-  looping = rules_of("a -> 1 keep b; b -> 2 keep a")
-  expect compile(rules.overlay(looping, rules_of("b -> 2"))) succeeds
+  expect compile(modes_of("a -> 1 keep b; b -> 2 keep a | b -> 2")) succeeds
+  expect compile(modes_of("a -> 1 keep b | b -> 2 keep a")) fails matcher.Endless { .. }
+}
 
-  harmless = rules_of("a -> 1 keep b")
-  expect compile(rules.overlay(harmless, rules_of("b -> 2 keep a"))) fails matcher.Endless { .. }
+test "a loop is rejected in any mode, even one that no typing reaches" {
+  expect compile(
+    modes_of("mode x; a -> 1 switch y; mode y; b -> 2 keep b | mode x; a -> 1")
+  ) fails matcher.Endless { mode: 1, typed: ['b'], .. }
 }
 
 test "a long chain of kept keys isn't taken for a loop" {
@@ -59,7 +73,7 @@ test "a long chain of kept keys isn't taken for a loop" {
   expect typed(lines.join(";"), "000") == "x".repeat(300) + "300"
 }
 
-fn compiled(model_rules: [ModelRule]) -> Table { compile(rules_of(model.source(model_rules))) }
+fn compiled(model_rules: [ModelRule]) -> Table { compile(modes_of(model.source(model_rules))) }
 
 test "the table and the model agree on every short typing, and on what's endless" (seed: u64) {
   var rng = random.new(seed)
@@ -79,7 +93,7 @@ test "the table and the model agree on every short typing, and on what's endless
 
 // The committed text after the keys, a bar, and the pending text.
 fn screen(source: Str, keys: Str) -> Text {
-  compiled_table = compile(rules_of(source))
+  compiled_table = compile(modes_of(source))
   fed = compiled_table.feed(keys.char_list())
   "{Text.from_chars(fed.text)}|{Text.from_chars(compiled_table.states[fed.next].fallback)}"
 }
@@ -115,6 +129,10 @@ test screen {
 
   // That key may come after a move back to an earlier state, which takes another round to find.
   `c -> X; cz -> "" keep b; b -> X; bz -> "" keep a; a -> X; az -> Y`, "c" => "|X"
+
+  // It's certain whichever mode the keys turn out to be matched in.
+  `mode x; a -> "" keep b switch y; ac -> XZ; mode y; b -> XY`, "a" => "X|Y"
+  `mode x; a -> "" keep b switch y; ac -> X; mode y; b -> X; bd -> Y`, "a" => "|X"
 }
 
 test "what's committed is exactly what the model finds to be certain" (seed: u64) {

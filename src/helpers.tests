@@ -1,16 +1,10 @@
 import ./modes { Modes }
-import ./rules { Layer, Rules }
+import ./rules { Layer }
 import ./states { Table }
 import ./table_file
 
-// Reads rules that have a semicolon in place of each line break.
-pub fn rules_of(source: Str) -> Rules {
-  layer = rules.parse("test", source.replace(";", "\n"))
-  expect layer.mistakes.is_empty()
-  layer.rules
-}
-
-// The same for several files, with a bar between them. They're named 1, 2 and so on.
+// Reads rule files that have a semicolon in place of each line break, and a bar between them.
+// They're named 1, 2 and so on.
 pub fn layers_of(source: Str) -> List<Layer> {
   files = source.split('|').list()
   List.filled_by(files.size, at => rules.parse("{at + 1}", files[at].replace(";", "\n")))

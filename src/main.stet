@@ -8,7 +8,7 @@ import ./matcher
 import ./modes { Modes }
 import ./replay
 import ./rules { Layer }
-import ./states { Table }
+import ./states { Table, unnamed }
 import ./table_file
 import ./words
 
@@ -87,9 +87,14 @@ fn read_layers(files: [cli.File]) -> Modes {
   layered.modes
 }
 
-fn describe_loop(endless: matcher.Endless) -> List<Text> {
-  heading = "typing {words.spell(endless.typed)} would feed keys back forever, through these rules:"
-  [heading] + endless.cycle.map(((keys, rule)) => "{rule.place}: {rules.spell(keys, rule)}")
+fn describe_loop(endless: matcher.Endless, mode: Str) -> List<Text> {
+  var typing = words.spell(endless.typed)
+  if mode != unnamed { typing.add(" in mode {mode}") }
+  heading = "typing {typing} would feed keys back forever, through these rules:"
+
+  // A rule that's for every mode may be in the loop several times.
+  lines = endless.cycle.map(((keys, rule)) => "{rule.place}: {rules.spell(keys, rule)}")
+  [heading] + Set.of(lines).keys()
 }
 
 fn is_table(source: [u8]) -> Bool {
@@ -120,10 +125,7 @@ fn save_table(take state_table: Table, out: Path?) {
 fn run_compile(files: [cli.File], out: Path?) {
   // The only table that's saved is the one that these files compiled to.
   claim before read_layers(named) { named == files }
-  claim before compiler.compile(given) {
-    last read_layers returned layered and given == layered.rules[states.start]
-  }
-
+  claim before compiler.compile(given) { last read_layers returned layered and given == layered }
   claim before save_table(saved, _) {
     last compiler.compile returned compiled and identical(saved, compiled)
   }
@@ -143,8 +145,8 @@ fn run_compile(files: [cli.File], out: Path?) {
     }
   }
 
-  state_table = compiler.compile(layered.rules[states.start]) catch endless {
-    fail Failure.rejected(describe_loop(endless))
+  state_table = compiler.compile(layered) catch endless {
+    fail Failure.rejected(describe_loop(endless, layered.names[endless.mode]))
   }
 
   save_table(state_table, out)

@@ -177,6 +177,21 @@ test "a loop through two layers is rejected, and the old table is left alone" wi
   })
 }
 
+test "a loop through two modes is rejected, with the mode to type its keys in" with scenarios {
+  with_tool(() => {
+    write_file(
+      "loop.rules",
+      "mode one\na -> x keep b switch two\nmode two\nb -> y keep a switch one\n",
+    )
+    expect run_command("compile loop.rules") == CommandResult {
+      exit_code: 1,
+      stderr: "keytable: typing a in mode one would feed keys back forever, through these rules:\n"
+        + "keytable: loop.rules:2: a -> x keep b switch two\n"
+        + "keytable: loop.rules:4: b -> y keep a switch one\n",
+    }
+  })
+}
+
 test "files that can't be used" with scenarios {
   with_tool(() => {
     expect run_command("compile").exit_code == 2

@@ -1,8 +1,9 @@
-import ./helpers { rules_of }
+import ./helpers { modes_of }
 
 // The text that the keys make, or else the keys of the rules that they would repeat forever.
 fn outcome(source: Str, keys: Str) -> Text {
-  run = Trie.new(rules_of(source)).run(keys.char_list()) catch endless {
+  layered = modes_of(source)
+  run = Matcher.new(layered).run(0, keys.char_list()) catch endless {
     return "endless: " + endless.cycle.map(((matched, _)) => Text.from_chars(matched)).join(" ")
   }
 
@@ -30,11 +31,17 @@ test outcome {
   "z -> 0 keep a; a -> 1 keep b; b -> 2 keep a", "z" => "endless: a b"
   "a -> 1 keep b; b -> 2 keep a; ac -> 3", "b"  => "endless: b a"
   "a -> 1 keep bc; b -> 2 keep d; dc -> 3 keep ax", "a" => "endless: a b dc"
+
+  // Keys only come round again if the mode does.
+  "mode x; a -> 1 keep a switch y; mode y; a -> 2 keep a switch z; mode z", "a" => "12a"
+  "mode x; a -> 1 keep b switch y; mode y; b -> 2 keep ac switch x", "a" => "endless: a b"
 }
 
 test "a run pauses wherever another key could still make a longer match" {
-  trie = Trie.new(rules_of("abcd -> 1; bcx -> 2; cy -> 3"))
-  run = trie.run("abc".char_list())
-  pauses = run.pauses.map(pause => (pause.text_size, Text.from_chars(trie.nodes[pause.node].keys)))
+  layered = modes_of("abcd -> 1; bcx -> 2; cy -> 3")
+  matcher = Matcher.new(layered)
+  run = matcher.run(0, "abc".char_list())
+  pauses =
+    run.pauses.map(pause => (pause.text_size, Text.from_chars(matcher.node_at(pause.spot).keys)))
   expect pauses == [(0, "abc"), (1, "bc"), (2, "c"), (3, "")]
 }

@@ -1,4 +1,5 @@
 // Layers the rule files into one set of rules for each mode, and checks the names that they use.
+import ./meaning
 import ./rules { Keys, Layer, Mention, Mistake, Rule, Rules }
 import ./states { start, unnamed }
 
@@ -11,6 +12,17 @@ pub type Modes {
   claim start < @names.size and @rules.size == @names.size
   claim every number, name in @names { @numbers.get(name) == number }
   claim every name, number in @numbers { number < @names.size and @names[number] == name }
+
+// The mode that follows a match of this rule in `mode`.
+pub fn Modes.after(self, mode: Size, rule: Rule) -> Size {
+  claim result == meaning.mode_after(self, mode, rule)
+
+  if rule.switch is some(name) {
+    @numbers.get(name) else panic("a switch to a mode that has no heading is a mistake")
+  } else {
+    mode
+  }
+}
 
 // The modes can only be used if there are no mistakes.
 pub data Layered { modes: Modes, mistakes: List<Mistake> }

@@ -1,9 +1,9 @@
 import ./compiler
-import ./helpers { rules_of }
+import ./helpers { modes_of }
 
 fn replayed(source: Str, keys: Str) -> Text {
   var lines = List<Text>()
-  write(compiler.compile(rules_of(source)), keys.char_list(), line => lines.push(line))
+  write(compiler.compile(modes_of(source)), keys.char_list(), line => lines.push(line))
   lines.join("\n")
 }
 

@@ -1,6 +1,6 @@
 import random
 import ./compiler
-import ./helpers { rules_of }
+import ./helpers { modes_of }
 import ./model
 
 const start_json = `{"pending":"","fallback":"","moves":{"n":{"text":"","next":1}}}`
@@ -9,7 +9,7 @@ const table_json = `{"states":[` + start_json + "," + n_json + "]}\n"
 
 test "the saved form doesn't depend on the order of the rules" {
   source = each("n -> ん; na -> な", "na -> な; n -> ん")
-  expect encode(compiler.compile(rules_of(source))) == table_json
+  expect encode(compiler.compile(modes_of(source))) == table_json
 }
 
 test "a table reads back, whatever its characters" (key: Char, text: List<Char>, keys: List<Char>) {
@@ -23,11 +23,11 @@ test "a table reads back, whatever its characters" (key: Char, text: List<Char>,
 test "any rules give the same file in any order, and it reads back" (seed: u64) {
   var rng = random.new(seed)
   var model_rules = model.random_long_rules(edit rng)
-  original = compiler.compile(rules_of(model.source(model_rules))) catch _ { return }
+  original = compiler.compile(modes_of(model.source(model_rules))) catch _ { return }
   expect decode(encode(original)).states == original.states
 
   rng.shuffle(edit model_rules)
-  expect encode(compiler.compile(rules_of(model.source(model_rules)))) == encode(original)
+  expect encode(compiler.compile(modes_of(model.source(model_rules)))) == encode(original)
 }
 
 test "a damaged table is refused" {

@@ -17,99 +17,137 @@ spec fn are_undecided(partials: Partials, rules: Rules) -> Bool {
   every partial in partials { not is_decided(rules, partial) }
 }
 
-spec fn settles(state_table: Table, rules: Rules, keys: [Char]) -> Bool {
-  left = left_over(rules, keys)
-  state_table.reached(start, keys) == state_table.reached(start, left)
-    and state_table.committed(start, keys)
-      == first_text(rules, keys) + state_table.committed(start, left)
+spec fn settles(state_table: Table, modes: Modes, mode: Int, keys: [Char]) -> Bool {
+  next = next_mode(modes, mode, keys)
+  left = left_over(rules_in(modes, mode), keys)
+  state_table.reached(mode, keys) == state_table.reached(next, left)
+    and state_table.committed(mode, keys)
+      == first_text(rules_in(modes, mode), keys) + state_table.committed(next, left)
 }
 
 spec fn moves_settle(
   state_table: Table,
-  rules: Rules,
+  modes: Modes,
+  mode: Int,
   partials: Partials,
   keys: [Char],
   state: Int,
 ) -> Bool {
   0 <= state < state_table.states.size and every key, _ in state_table.states[state].moves {
-    is_among(partials, keys + [key]) or settles(state_table, rules, keys + [key])
+    is_among(partials, keys + [key]) or settles(state_table, modes, mode, keys + [key])
   }
 }
 
-spec fn waits_well(state_table: Table, rules: Rules, partials: Partials, keys: [Char]) -> Bool {
-  other = state_table.reached(start, left_over(rules, keys))
-  obeys(state_table, rules, keys)
-    and state_table.pending_after(start, keys) == keys
-    and moves_settle(state_table, rules, partials, keys, state_table.reached(start, keys))
-    and (other == start or moves_settle(state_table, rules, partials, keys, other))
+spec fn waits_well(
+  state_table: Table,
+  modes: Modes,
+  mode: Int,
+  partials: Partials,
+  keys: [Char],
+) -> Bool {
+  own = state_table.reached(mode, keys)
+  other = state_table.reached(next_mode(modes, mode, keys), left_over(rules_in(modes, mode), keys))
+  obeys(state_table, modes, mode, keys)
+    and state_table.pending_after(mode, keys) == keys
+    and state_table.mode_after(mode, keys) == mode
+    and moves_settle(state_table, modes, mode, partials, keys, own)
+    and (other == state_table.retry_of(own)
+      or moves_settle(state_table, modes, mode, partials, keys, other))
 }
 
-proof fn one_more_key(state_table: Table, keys: [Char], key: Char) {
-  claim state_table.reached(start, keys + [key])
-    == state_table.step_next(state_table.reached(start, keys), key)
-  claim state_table.committed(start, keys + [key])
-    == state_table.committed(start, keys)
-      + state_table.step_text(state_table.reached(start, keys), key)
+proof fn one_more_key(state_table: Table, mode: Int, keys: [Char], key: Char) {
+  spec state = state_table.reached(mode, keys)
+  claim state_table.reached(mode, keys + [key]) == state_table.step_next(state, key)
+  claim state_table.committed(mode, keys + [key])
+    == state_table.committed(mode, keys) + state_table.step_text(state, key)
 }
 
-proof fn stays_settled(state_table: Table, rules: Rules, keys: [Char], key: Char) {
-  require keys.size > 0, not has_rule(rules, keys + [key]), settles(state_table, rules, keys)
-  claim settles(state_table, rules, keys + [key])
+proof fn stays_settled(state_table: Table, modes: Modes, mode: Int, keys: [Char], key: Char) {
+  require keys.size > 0, not has_rule(rules_in(modes, mode), keys + [key])
+  require settles(state_table, modes, mode, keys)
+  claim settles(state_table, modes, mode, keys + [key])
 
-  same_match(rules, keys, key)
+  meaning.same_match(modes, mode, keys, key)
 }
 
 // A key that cuts a partial match short was either tried by the audit, or takes the fallback.
-proof fn cut_short(state_table: Table, rules: Rules, partials: Partials, keys: [Char], key: Char) {
-  require waits_well(state_table, rules, partials, keys)
-  require not has_rule(rules, keys + [key]), not is_among(partials, keys + [key])
-  claim settles(state_table, rules, keys + [key])
+proof fn cut_short(
+  state_table: Table,
+  modes: Modes,
+  mode: Int,
+  partials: Partials,
+  keys: [Char],
+  key: Char,
+) {
+  require waits_well(state_table, modes, mode, partials, keys)
+  require not has_rule(rules_in(modes, mode), keys + [key]), not is_among(partials, keys + [key])
+  claim settles(state_table, modes, mode, keys + [key])
 
-  left = left_over(rules, keys)
-  own = state_table.reached(start, keys)
-  other = state_table.reached(start, left)
+  next = next_mode(modes, mode, keys)
+  left = left_over(rules_in(modes, mode), keys)
+  own = state_table.reached(mode, keys)
+  other = state_table.reached(next, left)
+  retry = state_table.retry_of(own)
   if state_table.move_for(own, key) is not none { return }
-  if other != start and state_table.move_for(other, key) is not none { return }
-  one_more_key(state_table, keys, key)
+  if other != retry and state_table.move_for(other, key) is not none { return }
+  one_more_key(state_table, mode, keys, key)
   if keys.size > 0 {
-    same_match(rules, keys, key)
-    one_more_key(state_table, left, key)
-    afresh = state_table.step_text(start, key)
-    prove state_table.committed(start, keys + [key]) == state_table.text_of(start, keys) + afresh
-    prove state_table.committed(start, left + [key]) == state_table.text_of(start, left) + afresh
+    meaning.same_match(modes, mode, keys, key)
+    one_more_key(state_table, next, left, key)
+    afresh = state_table.step_text(retry, key)
+    prove state_table.committed(mode, keys + [key]) == state_table.text_of(mode, keys) + afresh
+    prove state_table.committed(next, left + [key]) == state_table.text_of(next, left) + afresh
   }
 }
 
 // Every typing is either a partial match, which the audit tried, or has settled its first match.
-proof fn audit_suffices(state_table: Table, rules: Rules, partials: Partials, keys: [Char]) {
+proof fn audit_suffices(
+  state_table: Table,
+  modes: Modes,
+  mode: Int,
+  partials: Partials,
+  keys: [Char],
+) {
+  spec rules = rules_in(modes, mode)
+
   require covers(partials, rules)
   require every matched, _ in rules {
-    is_among(partials, matched) or settles(state_table, rules, matched)
+    is_among(partials, matched) or settles(state_table, modes, mode, matched)
   }
 
-  require every partial in partials { waits_well(state_table, rules, partials, partial) }
-  claim is_among(partials, keys) or settles(state_table, rules, keys)
-  claim obeys(state_table, rules, keys)
+  require every partial in partials { waits_well(state_table, modes, mode, partials, partial) }
+
+  claim is_among(partials, keys) or settles(state_table, modes, mode, keys)
+  claim obeys(state_table, modes, mode, keys)
 
   key = keys.last() else return
   earlier = keys[..keys.size - 1]
   if is_among(partials, keys) or has_rule(rules, keys) { return }
   if is_among(partials, earlier) {
-    cut_short(state_table, rules, partials, earlier, key)
+    cut_short(state_table, modes, mode, partials, earlier, key)
   } else {
-    audit_suffices(state_table, rules, partials, earlier)
-    stays_settled(state_table, rules, earlier, key)
+    audit_suffices(state_table, modes, mode, partials, earlier)
+    stays_settled(state_table, modes, mode, earlier, key)
   }
 }
 
-proof fn text_by_steps(state_table: Table, rules: Rules, keys: [Char], steps: Int) {
-  require every typing: Chars { obeys(state_table, rules, typing.chars) }
-  require meaning.ends_within(rules, keys, steps)
-  claim meaning.text_within(rules, keys, steps) == state_table.text_of(start, keys)
+proof fn right_for(state_table: Table, modes: Modes, mode: Int, keys: Chars) {
+  require always_obeys(state_table, modes), is_mode(modes, mode)
+  claim obeys(state_table, modes, mode, keys.chars)
+  claim shows_pending(state_table, modes, mode, keys.chars)
+}
+
+proof fn text_by_steps(state_table: Table, modes: Modes, mode: Int, keys: [Char], steps: Int) {
+  require always_obeys(state_table, modes), is_mode(modes, mode)
+  require meaning.ends_within(modes, mode, keys, steps)
+  claim meaning.text_within(modes, mode, keys, steps) == state_table.text_of(mode, keys)
+  claim meaning.mode_within(modes, mode, keys, steps) == state_table.last_mode(mode, keys)
   decreases steps
 
+  right_for(state_table, modes, mode, Chars { chars: keys })
   if keys.size > 0 {
-    text_by_steps(state_table, rules, left_over(rules, keys), steps - 1)
+    left = left_over(rules_in(modes, mode), keys)
+    text_by_steps(state_table, modes, next_mode(modes, mode, keys), left, steps - 1)
   }
 }
 
@@ -118,14 +156,22 @@ proof fn partial_is_undecided(rules: Rules, partials: Partials, keys: [Char]) {
   claim is_among(partials, keys) == not is_decided(rules, keys)
 }
 
-proof fn pending_by_steps(state_table: Table, rules: Rules, keys: [Char], steps: Int) {
-  require every typing: Chars { shows_pending(state_table, rules, typing.chars) }
-  require meaning.ends_within(rules, keys, steps)
-  claim meaning.waiting_within(rules, keys, steps) == state_table.pending_after(start, keys)
-  claim not is_decided(rules, state_table.pending_after(start, keys))
+proof fn pending_by_steps(state_table: Table, modes: Modes, mode: Int, keys: [Char], steps: Int) {
+  spec pending = state_table.pending_after(mode, keys)
+  spec pending_mode = state_table.mode_after(mode, keys)
+
+  require always_obeys(state_table, modes), is_mode(modes, mode)
+  require meaning.ends_within(modes, mode, keys, steps)
+
+  claim meaning.waiting_within(modes, mode, keys, steps) == pending
+  claim meaning.waiting_mode_within(modes, mode, keys, steps) == pending_mode
+  claim not is_decided(rules_in(modes, pending_mode), pending)
+
   decreases steps
 
-  if is_decided(rules, keys) {
-    pending_by_steps(state_table, rules, left_over(rules, keys), steps - 1)
+  right_for(state_table, modes, mode, Chars { chars: keys })
+  if is_decided(rules_in(modes, mode), keys) {
+    left = left_over(rules_in(modes, mode), keys)
+    pending_by_steps(state_table, modes, next_mode(modes, mode, keys), left, steps - 1)
   }
 }

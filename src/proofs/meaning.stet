@@ -2,153 +2,200 @@
 part of meaning
 
 // A key that doesn't complete a rule leaves the first match as it was.
-pub proof fn same_match(rules: Rules, keys: [Char], key: Char) {
+pub proof fn same_match(modes: Modes, mode: Int, keys: [Char], key: Char) {
+  spec rules = rules_in(modes, mode)
+
   require keys.size > 0, not has_rule(rules, keys + [key])
+
   claim first_text(rules, keys + [key]) == first_text(rules, keys)
   claim left_over(rules, keys + [key]) == left_over(rules, keys) + [key]
+  claim next_mode(modes, mode, keys + [key]) == next_mode(modes, mode, keys)
 }
 
-pub proof fn stays_decided(rules: Rules, keys: [Char], more: [Char]) {
+pub proof fn stays_decided(modes: Modes, mode: Int, keys: [Char], more: [Char]) {
+  spec rules = rules_in(modes, mode)
+
   require is_decided(rules, keys)
+
   claim is_decided(rules, keys + more)
   claim left_over(rules, keys + more) == left_over(rules, keys) + more
+  claim next_mode(modes, mode, keys + more) == next_mode(modes, mode, keys)
 
   key = more.last() else return
   earlier = more[..more.size - 1]
-  stays_decided(rules, keys, earlier)
+  stays_decided(modes, mode, keys, earlier)
   prove keys + earlier + [key] == keys + more
+  same_match(modes, mode, keys + earlier, key)
 }
 
-pub proof fn ends_within_more(rules: Rules, keys: [Char], steps: Int) {
-  require ends_within(rules, keys, steps)
-  claim ends_within(rules, keys, steps + 1)
+pub proof fn ends_within_more(modes: Modes, mode: Int, keys: [Char], steps: Int) {
+  require ends_within(modes, mode, keys, steps)
+  claim ends_within(modes, mode, keys, steps + 1)
   decreases steps
 
-  if keys.size > 0 { ends_within_more(rules, left_over(rules, keys), steps - 1) }
+  if keys.is_empty() { return }
+  left = left_over(rules_in(modes, mode), keys)
+  ends_within_more(modes, next_mode(modes, mode, keys), left, steps - 1)
 }
 
-proof fn ends_after(rules: Rules, keys: [Char], steps: Steps) {
-  require ends_within(rules, keys, steps.count)
-  claim ends(rules, keys)
+proof fn ends_after(modes: Modes, mode: Int, keys: [Char], steps: Steps) {
+  require ends_within(modes, mode, keys, steps.count)
+  claim ends(modes, mode, keys)
 }
 
-pub proof fn ends_as_the_rest_does(rules: Rules, keys: [Char]) {
-  claim if keys.is_empty() { ends(rules, keys) }
-  claim ends(rules, keys) == ends(rules, left_over(rules, keys))
+pub proof fn ends_as_the_rest_does(modes: Modes, mode: Int, keys: [Char]) {
+  spec next = next_mode(modes, mode, keys)
+  spec left = left_over(rules_in(modes, mode), keys)
+  claim if keys.is_empty() { ends(modes, mode, keys) }
+  claim ends(modes, mode, keys) == ends(modes, next, left)
 
   if keys.is_empty() {
-    ends_after(rules, keys, Steps { count: 0 })
+    ends_after(modes, mode, keys, Steps { count: 0 })
     return
   }
 
-  left = left_over(rules, keys)
   prove every steps: Steps {
-    if ends_within(rules, keys, steps.count) { ends(rules, left) }
+    if ends_within(modes, mode, keys, steps.count) { ends(modes, next, left) }
   } by {
-    ends_after(rules, left, Steps { count: steps.count - 1 })
+    ends_after(modes, next, left, Steps { count: steps.count - 1 })
   }
 
   prove every steps: Steps {
-    if ends_within(rules, left, steps.count) { ends(rules, keys) }
+    if ends_within(modes, next, left, steps.count) { ends(modes, mode, keys) }
   } by {
-    ends_after(rules, keys, Steps { count: steps.count + 1 })
+    ends_after(modes, mode, keys, Steps { count: steps.count + 1 })
   }
 }
 
-// Any loop can be set off by the keys of one rule, so there's no need to try longer typings.
-pub proof fn every_typing_ends(rules: Rules, keys: [Char]) {
-  require every matched, _ in rules { ends(rules, matched) }
-  claim ends(rules, keys)
+// Whether the keys of each of a mode's rules are used up, when they're typed in that mode.
+pub spec fn each_rule_ends(modes: Modes, mode: Int) -> Bool {
+  every matched, _ in rules_in(modes, mode) { ends(modes, mode, matched) }
+}
 
-  key = keys.last() else return
+// Any loop can be set off by the keys of one rule, so there's no need to try longer typings.
+pub proof fn every_typing_ends(modes: Modes, mode: Int, keys: [Char]) {
+  require is_mode(modes, mode), every each in 0..modes.names.size { each_rule_ends(modes, each) }
+  claim ends(modes, mode, keys)
+
+  key = keys.last() else {
+    ends_as_the_rest_does(modes, mode, keys)
+    return
+  }
+
   earlier = keys[..keys.size - 1]
-  every_typing_ends(rules, earlier)
+  every_typing_ends(modes, mode, earlier)
   prove every steps: Steps {
-    if ends_within(rules, earlier, steps.count) { ends(rules, keys) }
+    if ends_within(modes, mode, earlier, steps.count) { ends(modes, mode, keys) }
   } by {
-    one_more_key_ends(rules, earlier, key, steps.count)
+    one_more_key_ends(modes, mode, earlier, key, steps.count)
   }
 }
 
 // The new key waits behind the others, until it either completes a rule or is all that's left.
-proof fn one_more_key_ends(rules: Rules, keys: [Char], key: Char, steps: Int) {
-  require every matched, _ in rules { ends(rules, matched) }
-  require ends_within(rules, keys, steps)
-  claim ends(rules, keys + [key])
+proof fn one_more_key_ends(modes: Modes, mode: Int, keys: [Char], key: Char, steps: Int) {
+  require is_mode(modes, mode), every each in 0..modes.names.size { each_rule_ends(modes, each) }
+  require ends_within(modes, mode, keys, steps)
+  claim ends(modes, mode, keys + [key])
   decreases steps
 
+  rules = rules_in(modes, mode)
+  prove each_rule_ends(modes, mode)
   if has_rule(rules, keys + [key]) { return }
-  ends_as_the_rest_does(rules, keys + [key])
+  ends_as_the_rest_does(modes, mode, keys + [key])
   if keys.is_empty() {
-    ends_as_the_rest_does(rules, [])
+    ends_as_the_rest_does(modes, next_mode(modes, mode, keys + [key]), [])
     prove left_over(rules, keys + [key]) == []
   } else {
-    one_more_key_ends(rules, left_over(rules, keys), key, steps - 1)
+    same_match(modes, mode, keys, key)
+    one_more_key_ends(modes, next_mode(modes, mode, keys), left_over(rules, keys), key, steps - 1)
   }
 }
 
-proof fn none_lost_within(rules: Rules, keys: [Char], key: Char, steps: Int) {
-  require ends_within(rules, keys, steps)
-  require every matched, rule in rules {
-    matched.count_of(key) <= rule.text.count_of(key) + rule.kept.count_of(key)
-  }
-
-  claim keys.count_of(key) <= text_within(rules, keys, steps).count_of(key)
+proof fn none_lost_within(modes: Modes, mode: Int, keys: [Char], key: Char, steps: Int) {
+  require ends_within(modes, mode, keys, steps)
+  require every rules in modes.rules { gives_back(rules, key) }
+  claim keys.count_of(key) <= text_within(modes, mode, keys, steps).count_of(key)
   decreases steps
 
   if keys.is_empty() { return }
-  none_lost_within(rules, left_over(rules, keys), key, steps - 1)
+  rules = rules_in(modes, mode)
+  prove gives_back(rules, key)
+  none_lost_within(modes, next_mode(modes, mode, keys), left_over(rules, keys), key, steps - 1)
 }
 
-proof fn makes_one_more(rules: Rules, keys: [Char], rest_text: [Char]) {
-  require keys.size > 0, makes(rules, left_over(rules, keys), rest_text)
-  claim makes(rules, keys, first_text(rules, keys) + rest_text)
+proof fn makes_one_more(modes: Modes, mode: Int, keys: [Char], rest_text: [Char], last_mode: Int) {
+  spec next = next_mode(modes, mode, keys)
+  spec left = left_over(rules_in(modes, mode), keys)
+  spec text = first_text(rules_in(modes, mode), keys) + rest_text
 
-  left = left_over(rules, keys)
+  require keys.size > 0, makes(modes, next, left, rest_text, last_mode)
+
+  claim makes(modes, mode, keys, text, last_mode)
+
   prove every steps: Steps {
-    if ends_within(rules, left, steps.count)
-        and text_within(rules, left, steps.count) == rest_text {
-      makes(rules, keys, first_text(rules, keys) + rest_text)
+    if makes_within(modes, next, left, rest_text, last_mode, steps.count) {
+      makes(modes, mode, keys, text, last_mode)
     }
   } by {
-    makes_within(rules, keys, Steps { count: steps.count + 1 })
+    makes_after(modes, mode, keys, text, last_mode, Steps { count: steps.count + 1 })
   }
 }
 
-proof fn makes_within(rules: Rules, keys: [Char], steps: Steps) {
-  require ends_within(rules, keys, steps.count)
-  claim makes(rules, keys, text_within(rules, keys, steps.count))
+proof fn makes_after(
+  modes: Modes,
+  mode: Int,
+  keys: [Char],
+  text: [Char],
+  last_mode: Int,
+  steps: Steps,
+) {
+  require makes_within(modes, mode, keys, text, last_mode, steps.count)
+  claim makes(modes, mode, keys, text, last_mode)
 }
 
 // No match reaches past a key that's in no rule.
 proof fn match_stops_at(rules: Rules, before: [Char], key: Char, after: [Char]) {
-  require every matched, _ in rules { not matched.has(key) }
+  require never_matches(rules, key)
   claim longest(rules, before + [key] + after) == longest(rules, before)
 
   if after.size > 0 { match_stops_at(rules, before, key, after[..after.size - 1]) }
 }
 
 proof fn in_place_within(
-  rules: Rules,
+  modes: Modes,
+  mode: Int,
   before: [Char],
   key: Char,
   after: [Char],
   text_after: [Char],
+  last_mode: Int,
   steps: Int,
 ) {
-  require every matched, _ in rules { not matched.has(key) }
-  require ends_within(rules, before, steps), makes(rules, after, text_after)
-  claim makes(rules, before + [key] + after, text_within(rules, before, steps) + [key] + text_after)
+  spec keys = before + [key] + after
+
+  require every rules in modes.rules { never_matches(rules, key) }
+  require ends_within(modes, mode, before, steps)
+  require makes(modes, mode_within(modes, mode, before, steps), after, text_after, last_mode)
+
+  claim makes(
+    modes,
+    mode,
+    keys,
+    text_within(modes, mode, before, steps) + [key] + text_after,
+    last_mode,
+  )
+
   decreases steps
 
-  keys = before + [key] + after
+  rules = rules_in(modes, mode)
   match_stops_at(rules, before, key, after)
   if before.is_empty() {
-    makes_one_more(rules, keys, text_after)
+    makes_one_more(modes, mode, keys, text_after, last_mode)
   } else {
+    next = next_mode(modes, mode, before)
     left = left_over(rules, before)
-    in_place_within(rules, left, key, after, text_after, steps - 1)
-    rest_text = text_within(rules, left, steps - 1) + [key] + text_after
-    makes_one_more(rules, keys, rest_text)
+    in_place_within(modes, next, left, key, after, text_after, last_mode, steps - 1)
+    rest_text = text_within(modes, next, left, steps - 1) + [key] + text_after
+    makes_one_more(modes, mode, keys, rest_text, last_mode)
   }
 }
