@@ -192,6 +192,18 @@ test "a loop through two modes is rejected, with the mode to type its keys in" w
   })
 }
 
+test "a rule that a loop uses in two modes is listed once" with scenarios {
+  with_tool(() => {
+    write_file("loop", "a -> x keep b\nmode one\nb -> y keep a switch two\n")
+    write_file("more", "mode two\nb -> z keep a switch one\n")
+    expect run_command("compile loop more").stderr.lines()[1..] == [
+      "keytable: loop:1: a -> x keep b",
+      "keytable: loop:3: b -> y keep a switch two",
+      "keytable: more:2: b -> z keep a switch one",
+    ]
+  })
+}
+
 test "files that can't be used" with scenarios {
   with_tool(() => {
     expect run_command("compile").exit_code == 2
@@ -400,6 +412,74 @@ test "a file that isn't a table is refused" with scenarios {
     result = run_command(command)
     expect result.exit_code == 2 and result.stdout == ""
     expect result.stderr.starts_with("keytable: office isn't a compiled table: ")
+  })
+}
+
+fn with_languages(scene: fn()) {
+  kana = """
+    ;k -> "" switch kana
+    mode kana
+    ta -> た
+    na -> な
+    ka -> か
+    n -> ん
+    tt -> っ keep t
+    , -> 、
+    E -> "" keep E switch plain
+
+    """
+  with_tool(() => {
+    write_file("kana.rules", kana)
+    write_file("vi.rules", ";v -> \"\" switch vi\nmode vi\nee -> \"\" keep ê\nêj -> ệ\n")
+    write_file("plain.rules", "; -> \"\" switch plain\nmode plain\n")
+    expect run_command("compile kana.rules vi.rules plain.rules -o t.json") == CommandResult {}
+    scene()
+  })
+}
+
+test "one table types several languages, and each sample begins in the first" with scenarios {
+  samples = "tanaka ;vVieejt ;ta;kttan\nttaEka\nta,;vta,\n"
+  with_languages(() => {
+    expect run_command("replay t.json --final", input: samples)
+      == CommandResult { stdout: "たなか Việt taったん\nったEka\nた、ta,\n" }
+  })
+}
+
+test "replay shows the mode after every key" with scenarios {
+  expected = """
+    key    mode   committed  pending  pending keys
+    n      kana              ん       n
+    ;      kana   ん                  ;
+    v      vi     ん
+    e      vi     ん         e        e
+    e      vi     ん         ê        ê
+    ;      vi     んê                 ;
+    (end)  plain  んê
+
+    """
+  with_languages(() => {
+    expect run_command("replay t.json", input: "n;vee;") == CommandResult { stdout: expected }
+  })
+}
+
+test "my file can change every mode, one mode, and where typing starts" with scenarios {
+  mine = ", -> ，\nmode vi\n, -> ,\nstart plain\nmode plain\nmode -> M\nstart -> switch\n"
+  with_languages(() => {
+    write_file("mine.rules", mine)
+    expect run_command("compile kana.rules vi.rules plain.rules mine.rules -o t.json")
+      == CommandResult {}
+    expect run_command("replay t.json --final", input: "ta,;kta,;vta,\nmode start;kmode\n")
+      == CommandResult { stdout: "ta，た，ta,\nM switchmode\n" }
+  })
+}
+
+test "--out replaces either kind of table with either" with scenarios {
+  first = each("office", "kana.rules vi.rules plain.rules")
+  second = each("mine", "plain.rules kana.rules")
+  with_languages(() => {
+    expect run_command("compile {first} -o table") == CommandResult {}
+    expect run_command("compile {second} -o table") == CommandResult {}
+    expect read_file("table") == run_command("compile {second}").stdout
   })
 }
 

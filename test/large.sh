@@ -36,3 +36,28 @@ printf 'a -> XY\n%s -> XZ\n' "$long" > long
 "$PROGRAM" compile long -o table.json
 "$PROGRAM" replay table.json "$long" | awk 'NR > 1 { print $2 }' | uniq -c | tr -d " " > committed
 printf "299X\n2XZ\n" | cmp - committed
+
+# Four modes, one with 20,000 words, take about the space that they take apart. Any word's partial
+# match may fall back into another mode.
+seq 100000 7 239999 | sed 's/.*/& -> <&>/' > words
+"$PROGRAM" compile words -o apart.json
+printf 'a -> "" switch a\nb -> "" switch b\nc -> "" switch c\nw -> "" switch words\n' > switches
+printf 'mode words\n9 -> "" keep 9 switch a\n' | cat - words > large
+for mode in a b c; do
+  echo "mode $mode"
+  seq 0 9 | sed "s/.*/& -> $mode/"
+done > small
+"$PROGRAM" compile switches large small -o table.json
+[ "$(wc -c < table.json)" -lt $(($(wc -c < apart.json) * 5 / 4)) ]
+[ "$("$PROGRAM" replay table.json --final "100007b12c3w239993 1091")" = "<100007>bbc<239993> 10aa" ]
+
+# A key that's handed through 1,000 modes, and then round them forever.
+seq 1 999 | awk '{ print "mode m" $1; print "k -> x keep k switch m" $1 + 1 }' > chain
+echo "mode m1000" >> chain
+"$PROGRAM" compile chain -o table.json
+[ "$("$PROGRAM" replay table.json --final kk)" = "$(printf 'x%.0s' $(seq 999))kk" ]
+echo "k -> x keep k switch m1" >> chain
+code=0
+"$PROGRAM" compile chain 2> err || code=$?
+[ "$code" = 1 ]
+[ "$(wc -l < err)" = 1001 ]
