@@ -182,6 +182,38 @@ test "with long rules, the text and the pending keys are the model's after every
   }
 }
 
+test "with modes, the table is the model's after every key, or the loop is the model's" (
+  seed: u64,
+) {
+  var rng = random.new(seed)
+  for _ in 0..5 {
+    written = model.random_rules_with_modes(edit rng)
+    model_rules = model.layered([written])
+    layered = modes_of("{model.source(written)} | {model.headings}")
+    compiled_table = compile(layered) catch endless {
+      keys = Text.from_chars(endless.typed)
+      expect Set.of(endless.cycle.map(((matched, _)) => Text.from_chars(matched)))
+        == model.repeating_rules(model_rules, keys, layered.names[endless.mode])
+      continue
+    }
+
+    typing = model.random_typing(edit rng, model_rules)
+    for size in 0..=typing.size {
+      keys = typing[..size]
+      fed = compiled_table.feed(keys.char_list())
+      state = compiled_table.states[fed.next]
+      waiting = Progress { mode: "p" }.after(model_rules, keys)
+      expect Text.from_chars(fed.text) == model.certain_for_good(model_rules, keys, "p")
+      expect Text.from_chars(state.pending) == waiting.pending
+      expect compiled_table.modes[state.mode] == waiting.mode
+      expect model.finish(model_rules, keys, "p") == Progress {
+        text: Text.from_chars(fed.text + state.fallback),
+        mode: compiled_table.modes[state.retry],
+      }
+    }
+  }
+}
+
 // These rules only put in capitals the keys that they don't keep, so every key can be accounted
 // for.
 test "no key is lost, repeated or moved, even in a long typing" (seed: u64) {

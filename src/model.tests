@@ -1,60 +1,80 @@
 // A slow, plain version of SPEC.md's rules, which shares no code with the compiler.
 import random
 
-pub data ModelRule { keys: Text, text: Text, kept: Text }
+// A rule whose `mode` is empty is for every mode, and one whose `switch` is empty doesn't switch.
+pub data ModelRule { keys: Text, text: Text, kept: Text, mode: Text = "", switch: Text = "" }
+
+fn ModelRule.is_for(self, mode: Str) -> Bool { @mode == "" or @mode == mode }
 
 // Far more than any typing of these tests needs, unless it's endless.
 const max_steps = 2000
 
-// The text that the keys make, or none if they're fed back forever.
-pub fn final_text(rules: [ModelRule], keys: Str) -> Text? {
-  var text = "", unread: Text = keys
+// The text of the matches that are over, the keys that are still to be matched, and their mode.
+pub data Progress { text: Text = "", pending: Text = "", mode: Text = "" }
+
+// Types the keys in `mode`, and ends the input. Returns none if they're fed back forever.
+pub fn finish(rules: [ModelRule], keys: Str, mode: Str) -> Progress? {
+  var progress = Progress { pending: keys, mode }
   for _ in 0..max_steps {
-    if unread.is_empty() { return text }
-    _ = match_once(rules, edit text, edit unread)
+    if progress.pending.is_empty() { return progress }
+    _ = progress.match_once(rules)
   }
 
   none
 }
 
-// Returns the keys of the rule that it applied, if any matched.
-fn match_once(rules: [ModelRule], edit text: Text, edit unread: Text) -> Text? {
-  matching = rules.filter(rule => unread.starts_with(rule.keys))
-  rule = matching.max_by(rule => rule.keys.size) else {
-    text.add(unread[..1])
-    unread = copy unread[1..]
+pub fn final_text(rules: [ModelRule], keys: Str, mode: Str = "") -> Text? {
+  (try finish(rules, keys, mode)).text
+}
+
+// Returns the keys of the rule that it applied, if any matched. Of two rules for the same keys, the
+// earlier one wins.
+fn Progress.match_once(edit self, rules: [ModelRule]) -> Text? {
+  var longest: read ModelRule? = none
+  for rule in rules {
+    is_match = @pending.starts_with(rule.keys) and rule.is_for(@mode)
+    if is_match and rule.keys.size > (longest?.keys.size else 0) { longest = rule }
+  }
+
+  rule = longest else {
+    @text.add(@pending[..1])
+    @pending = copy @pending[1..]
     return none
   }
 
-  text.add(rule.text)
-  unread = rule.kept + unread[rule.keys.size..]
+  @text.add(rule.text)
+  @pending = rule.kept + @pending[rule.keys.size..]
+  if rule.switch != "" { @mode = rule.switch }
   rule.keys
 }
 
 // The keys of the rules that are still being applied long after these keys were typed.
-pub fn repeating_rules(rules: [ModelRule], keys: Str) -> Set<Text> {
-  var text = "", unread: Text = keys, repeating = Set<Text>()
+pub fn repeating_rules(rules: [ModelRule], keys: Str, mode: Str = "") -> Set<Text> {
+  var progress = Progress { pending: keys, mode }, repeating = Set<Text>()
   for step in 0..max_steps {
-    if unread.is_empty() { return Set() }
-    matched = match_once(rules, edit text, edit unread) else continue
+    if progress.pending.is_empty() { return Set() }
+    matched = progress.match_once(rules) else continue
     if step >= max_steps / 2 { repeating.add(matched) }
   }
 
   repeating
 }
 
-// The text of the matches that are over, and the keys that a longer rule could still match.
-pub data Progress { text: Text = "", pending: Text = "" }
-
-// The rules mustn't have a loop.
+// Makes each match that no longer rule could still beat. The rules mustn't have a loop.
 pub fn Progress.after(self, rules: [ModelRule], keys: Str) -> Progress {
-  var text = @text, unread = @pending + keys
-  while not unread.is_empty() {
-    if rules.any(rule => rule.keys != unread and rule.keys.starts_with(unread)) { break }
-    _ = match_once(rules, edit text, edit unread)
+  var progress = Progress { ..self, pending: @pending + keys }
+  while not progress.pending.is_empty() {
+    is_waiting = rules.any(rule => {
+      rule.is_for(progress.mode)
+        and rule.keys != progress.pending
+        and rule.keys.starts_with(progress.pending)
+    })
+
+    if is_waiting { break }
+    _ = progress.match_once(rules)
   }
 
-  Progress { text, pending: unread }
+  progress
 }
 
 // Every typing of up to `max_keys` keys. No rule has the key z.
@@ -128,21 +148,56 @@ fn random_word(edit rng: random.Rng, letters: Str, min_size: Int, max_size: Int)
   word
 }
 
-// The rules that no later layer replaces.
-pub fn layered(layers: [List<ModelRule>]) -> List<ModelRule> {
+pub const mode_names: List<Text> = ["p", "q", "r"]
+
+// Short or long rules, of which most are a mode's own, and some switch.
+pub fn random_rules_with_modes(edit rng: random.Rng) -> List<ModelRule> {
   var rules = List<ModelRule>()
-  for layer in reverse layers {
-    for rule in layer {
-      if rules.all(later => later.keys != rule.keys) { rules.push(rule) }
+  for _ in 0..1 + rng.below(3) {
+    drawn = if rng.below(2) == 0 { random_rules(edit rng) } else { random_long_rules(edit rng) }
+    for rule in drawn {
+      mode = if rng.below(4) == 0 { "" } else { mode_names[rng.below(3)] }
+      switch = if rng.below(2) == 0 { "" } else { mode_names[rng.below(3)] }
+
+      // Fewer of these keep keys, or nearly every set would have a loop.
+      kept = if rng.below(2) == 0 { "" } else { rule.kept }
+      if rules.all(other => other.keys != rule.keys or other.mode != mode) {
+        rules.push(ModelRule { ..rule, kept, mode, switch })
+      }
     }
   }
 
   rules
 }
 
-pub fn source(rules: [ModelRule]) -> Text {
-  rules.map(rule => "{rule.keys} -> \"{rule.text}\" keep \"{rule.kept}\"").join("\n")
+// The rules that nothing replaces in all their modes, with each before any that it replaces in one.
+pub fn layered(layers: [List<ModelRule>]) -> List<ModelRule> {
+  var rules = List<ModelRule>()
+  for layer in reverse layers {
+    for rule in layer.filter(own => own.mode != "")
+        + layer.filter(shared_rule => shared_rule.mode == "") {
+      if rules.all(later => later.keys != rule.keys or not later.is_for(rule.mode)) {
+        rules.push(rule)
+      }
+    }
+  }
+
+  rules
 }
+
+// Each of a mode's own rules gets a heading.
+pub fn source(rules: [ModelRule]) -> Text {
+  rules.sorted_by(rule => rule.mode != "").map(line_of).join("\n")
+}
+
+fn line_of(rule: ModelRule) -> Text {
+  heading = if rule.mode == "" { "" } else { "mode {rule.mode}\n" }
+  switch = if rule.switch == "" { "" } else { " switch {rule.switch}" }
+  "{heading}{rule.keys} -> \"{rule.text}\" keep \"{rule.kept}\"{switch}"
+}
+
+// A file that declares every mode, and starts in p.
+pub const headings = "mode p\nmode q\nmode r\nstart p\n"
 
 // What the final text is sure to begin with after `keys`, whichever of `futures` is typed next.
 pub fn certain_text(rules: [ModelRule], keys: Str, futures: [Text]) -> Text {
@@ -158,14 +213,14 @@ pub fn certain_text(rules: [ModelRule], keys: Str, futures: [Text]) -> Text {
 
 // The same for futures of any length. It follows each one until it has made as much text as could
 // be certain, or comes to where another has been.
-pub fn certain_for_good(rules: [ModelRule], keys: Str) -> Text {
-  var certain = final_text(rules, keys) else panic("the rules have no loop")
-  var to_try: List<Progress> = [Progress {}.after(rules, keys)], tried = Set<Progress>()
+pub fn certain_for_good(rules: [ModelRule], keys: Str, mode: Str = "") -> Text {
+  var certain = final_text(rules, keys, mode) else panic("the rules have no loop")
+  var to_try: List<Progress> = [Progress { mode }.after(rules, keys)], tried = Set<Progress>()
   while to_try.pop() is some(progress) {
     if tried.has(progress) { continue }
     tried.add(progress)
-    text =
-      progress.text + (final_text(rules, progress.pending) else panic("the rules have no loop"))
+    text = progress.text
+      + (final_text(rules, progress.pending, progress.mode) else panic("the rules have no loop"))
     while not text.starts_with(certain) { _ = certain.pop() }
     if progress.text.size >= certain.size { continue }
     for key in "abcz".chars { to_try.push(progress.after(rules, "{key}")) }

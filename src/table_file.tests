@@ -30,6 +30,21 @@ test "any rules give the same file in any order, and it reads back" (seed: u64) 
   expect encode(compiler.compile(modes_of(model.source(model_rules)))) == encode(original)
 }
 
+test "so do rules with modes, whatever the order of their headings" (seed: u64) {
+  var rng = random.new(seed)
+  var model_rules = model.random_rules_with_modes(edit rng)
+  original = compiler.compile(modes_of("{model.source(model_rules)} | {model.headings}")) catch _ {
+    return
+  }
+
+  loaded = decode(encode(original))
+  expect loaded.modes == original.modes and loaded.states == original.states
+
+  rng.shuffle(edit model_rules)
+  expect encode(compiler.compile(modes_of("{model.source(model_rules)} | {model.headings}")))
+    == encode(original)
+}
+
 test "a damaged table is refused" {
   expect decode(table_json) succeeds
   (part, damaged) = each(
