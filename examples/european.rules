@@ -1,5 +1,9 @@
 # Accents for European names. Type the accent, and then its letter.
 
+;e -> "" switch european  # This is above the heading, so it works in every mode.
+
+mode european
+
 'a -> á
 'e -> é
 'i -> í

@@ -1,5 +1,9 @@
 # Romaji to hiragana.
 
+;k -> "" switch kana  # This is above the heading, so it works in every mode.
+
+mode kana
+
 a -> あ
 i -> い
 u -> う

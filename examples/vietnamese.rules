@@ -1,5 +1,9 @@
 # Lower-case Vietnamese, in the style of Telex. A tone's key comes right after its vowel.
 
+;v -> "" switch vietnamese  # This is above the heading, so it works in every mode.
+
+mode vietnamese
+
 dd -> đ
 DD -> Đ
 

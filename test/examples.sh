@@ -21,6 +21,12 @@ expect_text "Nguyeexn, Vieejt Nam, dduowjc, coo" "Nguyễn, Việt Nam, được
 "$PROGRAM" compile "$examples/european.rules" -o table.json
 expect_text "Ren'ee M\"uller, Fran,cois O'Brien, S/oren'" "Renée Müller, François O'Brien, Søren'"
 
+# All four in one table. My rules for kana leave the other modes alone.
+"$PROGRAM" compile "$examples/kana.rules" "$examples/vietnamese.rules" "$examples/european.rules" \
+  "$examples/plain.rules" "$examples/personal.rules" -o table.json
+expect_text "tanaka ;vVieejt ;eRen'ee ;pand Bob" "たなか Việt Renée and Bob"
+expect_text "tokyo,;ptokyo, a; b;;k;ktokyo" "東京，tokyo, a; b;k東京"
+
 # Input that isn't UTF-8 is refused, as an argument or as a line.
 bad=$(printf 'a\202\251')
 expect_refusal() {
