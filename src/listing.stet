@@ -32,7 +32,9 @@ pub fn text(state_table: Table) -> Text {
 
 // If the table has modes, they're the second column.
 pub fn with_mode(state_table: Table, mode: Str, take row: List<Text>) -> List<Text> {
-  if state_table.has_modes() { row.insert(1, mode) }
+  if not state_table.has_modes() { return row }
+  row.reserve_exact(1)  // A listing holds all its rows at once.
+  row.insert(1, mode)
   row
 }
 
