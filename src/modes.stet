@@ -38,15 +38,7 @@ pub fn combine(layers: [Layer]) -> Layered {
     every heading in layer.headings { result.modes.numbers.has(heading.name) }
   }
 
-  claim every layer in layers {
-    every mistake in layer.mistakes { result.mistakes.has(mistake) }
-  }
-
-  claim if are_names_right(layers) {
-    result.mistakes == layers.flat_map(layer => layer.mistakes)
-  } else {
-    not result.mistakes.is_empty()
-  }
+  claim are_the_mistakes(result.mistakes, layers)
 
   // The other modes are sorted, so that the order of the headings makes no difference.
   var names: List<Text> = [starting_mode(layers)]
@@ -146,13 +138,12 @@ spec fn has_heading(layers: [Layer], name: Text) -> Bool {
   }
 }
 
-// Whether each `switch` and `start` names a heading, and each mode starts or is switched to.
-spec fn are_names_right(layers: [Layer]) -> Bool {
-  every layer in layers {
-    (every switch in layer.switches { has_heading(layers, switch.name) })
-      and (if layer.start is some(chosen) { has_heading(layers, chosen.name) })
-      and every heading in layer.headings { is_entered(layers, heading.name) }
-  }
+// Whether each `switch` and `start` in this file names a heading, and each of its modes starts or
+// is switched to.
+spec fn are_names_right(layer: Layer, layers: [Layer]) -> Bool {
+  (every switch in layer.switches { has_heading(layers, switch.name) })
+    and (if layer.start is some(chosen) { has_heading(layers, chosen.name) })
+    and every heading in layer.headings { is_entered(layers, heading.name) }
 }
 
 spec fn is_entered(layers: [Layer], name: Text) -> Bool {
@@ -173,39 +164,78 @@ fn entered_modes(layers: [Layer]) -> Set<Text> {
   entered
 }
 
+// No file's own mistake is lost, and there are more just if some name is wrong.
+spec fn are_the_mistakes(mistakes: [Mistake], layers: [Layer]) -> Bool {
+  own = layers.flat_map(layer => layer.mistakes)
+  has_own = every layer in layers {
+    every mistake in layer.mistakes { mistakes.has(mistake) }
+  }
+
+  if layers.all(layer => are_names_right(layer, layers)) {
+    has_own and mistakes == own
+  } else {
+    has_own and mistakes.size > own.size
+  }
+}
+
 // Each file's own mistakes, along with those in its names, in order of their lines.
 fn all_mistakes(layers: [Layer]) -> List<Mistake> {
+  claim are_the_mistakes(result, layers)
+
   headed = headed_modes(layers)
-  entered = entered_modes(layers)
-  var mistakes = List<Mistake>(), reported = Set<Text>()
-  for layer in layers {
-    var misnamed = layer.switches.filter(switch => not headed.has(switch.name)).map(no_heading)
-    if layer.start is some(chosen) and not headed.has(chosen.name) {
-      misnamed.push(no_heading(chosen))
+  var accounted_for = entered_modes(layers), mistakes = List<Mistake>()
+  for at, layer in layers {
+    invariant every done in layers[..at] {
+      every mistake in done.mistakes { mistakes.has(mistake) }
     }
 
-    for heading in layer.headings {
-      if entered.has(heading.name) or reported.has(heading.name) { continue }
-      misnamed.push(never_entered(heading))
-      reported.add(heading.name)
+    invariant if layers[..at].all(done => are_names_right(done, layers)) {
+      mistakes == layers[..at].flat_map(done => done.mistakes)
+        and every name: Text { accounted_for.has(name) == is_entered(layers, name) }
+    } else {
+      mistakes.size > layers[..at].flat_map(done => done.mistakes).size
     }
 
+    misnamed = lacking_headings(layer, headed) + never_entered(layer.headings, edit accounted_for)
     mistakes.extend(merged(layer.mistakes, misnamed))
   }
 
   mistakes
 }
 
-fn no_heading(mention: Mention) -> Mistake {
-  Mistake { place: mention.place, message: "no file has the heading `mode {mention.name}`" }
+fn lacking_headings(layer: Layer, headed: Set<Text>) -> List<Mistake> {
+  claim result.is_empty()
+    == (layer.switches.all(switch => headed.has(switch.name))
+      and if layer.start is some(chosen) { headed.has(chosen.name) })
+
+  var lacking = layer.switches.filter(switch => not headed.has(switch.name))
+  if layer.start is some(chosen) and not headed.has(chosen.name) { lacking.push(chosen) }
+  lacking.map(mention => Mistake {
+    place: mention.place,
+    message: "no file has the heading `mode {mention.name}`",
+  })
 }
 
-fn never_entered(heading: Mention) -> Mistake {
-  message = "no rule switches to the mode {heading.name}, and typing doesn't start in it"
-  Mistake { place: heading.place, message }
+// A mode is accounted for if there's a way into it, or it has been reported at an earlier heading.
+fn never_entered(headings: [Mention], edit accounted_for: Set<Text>) -> List<Mistake> {
+  claim result.is_empty() == headings.all(heading => (old accounted_for).has(heading.name))
+  claim if result.is_empty() { identical(accounted_for, old accounted_for) }
+
+  var mistakes = List<Mistake>()
+  for heading in headings {
+    if accounted_for.has(heading.name) { continue }
+    accounted_for.add(heading.name)
+    message = "no rule switches to the mode {heading.name}, and typing doesn't start in it"
+    mistakes.push(Mistake { place: heading.place, message })
+  }
+
+  mistakes
 }
 
 // `mistakes` are already in order.
 fn merged(mistakes: [Mistake], more: [Mistake]) -> List<Mistake> {
+  claim result.size == mistakes.size + more.size and every each in mistakes { result.has(each) }
+  claim if more.is_empty() { result == mistakes }
+
   if more.is_empty() { mistakes } else { (mistakes + more).sorted_by(each => each.place.line) }
 }
