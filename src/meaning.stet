@@ -206,3 +206,36 @@ pub proof fn other_keys_stay_in_place(
     in_place_within(modes, mode, before, key, after, text_after, last_mode, steps.count)
   }
 }
+
+// Whether these rules can only switch if `key` is typed.
+spec fn only_switch_by(rules: Rules, key: Char) -> Bool {
+  every matched, rule in rules {
+    (rule.switch is none or matched.has(key)) and not rule.kept.has(key)
+  }
+}
+
+// If each of my mode's switches needs some key, such as `;`, then until I type it, I stay in that
+// mode. And I'd get the same text if all the other modes had quite different rules.
+pub proof fn other_modes_keep_out(
+  modes: Modes,
+  others: Modes,
+  mode: Int,
+  keys: [Char],
+  text: [Char],
+  last_mode: Int,
+  key: Char,
+) {
+  require only_switch_by(rules_in(modes, mode), key), not keys.has(key)
+  require identical(rules_in(others, mode), rules_in(modes, mode))
+  require makes(modes, mode, keys, text, last_mode)
+  claim last_mode == mode and makes(others, mode, keys, text, mode)
+
+  prove every steps: Steps {
+    if makes_within(modes, mode, keys, text, last_mode, steps.count) {
+      last_mode == mode and makes(others, mode, keys, text, mode)
+    }
+  } by {
+    kept_out_within(modes, others, mode, keys, key, steps.count)
+    makes_after(others, mode, keys, text, mode, steps)
+  }
+}

@@ -199,3 +199,23 @@ proof fn in_place_within(
     makes_one_more(modes, mode, keys, rest_text, last_mode)
   }
 }
+
+proof fn kept_out_within(
+  modes: Modes,
+  others: Modes,
+  mode: Int,
+  keys: [Char],
+  key: Char,
+  steps: Int,
+) {
+  require only_switch_by(rules_in(modes, mode), key), not keys.has(key)
+  require identical(rules_in(others, mode), rules_in(modes, mode))
+  require ends_within(modes, mode, keys, steps)
+  claim mode_within(modes, mode, keys, steps) == mode
+  claim makes_within(others, mode, keys, text_within(modes, mode, keys, steps), mode, steps)
+  decreases steps
+
+  if keys.is_empty() { return }
+  prove next_mode(modes, mode, keys) == mode and next_mode(others, mode, keys) == mode
+  kept_out_within(modes, others, mode, left_over(rules_in(modes, mode), keys), key, steps - 1)
+}
