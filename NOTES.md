@@ -39,8 +39,8 @@
   or both are for every mode.
 - All the mistakes in all the files are reported, in order of file and line, but only one for each
   line, and only the first loop. A line with a mistake gives no rule, so a later line doesn't count as
-  repeating it, and it switches to nothing. But a rule or a `start` whose only mistake is to name a mode
-  that has no heading still counts.
+  repeating it, and it switches to nothing. But a rule or a `start` whose only mistake is to name a
+  mode that has no heading still counts.
 - A `start` that a later file overrides has to name a heading too, and doesn't make that mode
   reachable. A file's second `start` is a mistake even if its first is too.
 - The rules below a heading that has a mistake are checked as if they were in a mode of their own.
@@ -67,7 +67,7 @@
 - `show` lines up cells of up to 40 columns. A wider one is listed in full, and only moves the rest
   of its own row.
 - Each mode gets its own states for the rules that are for every mode, so a dictionary belongs under
-  a heading. Otherwise a mode adds only what it would take in a table of its own.
+  a heading. Otherwise a mode adds about what it would take in a table of its own.
 - There's no limit on size. A table holds its text in full, and a dictionary of 100,000 romaji words
   over kana.rules makes one of 160 MB, which takes 1 GB of memory to compile.
 - `--out` loads the whole of the old file, as `show` does, which for a table takes about four times
