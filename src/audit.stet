@@ -103,8 +103,6 @@ pub fn passes(state_table: Table, modes: Modes) -> Bool {
 
   if state_table.modes != modes.names { return false }
   for mode in 0..modes.names.size {
-    invariant every done in 0..mode { is_right_in(state_table, modes, done) }
-
     if not passes_in(state_table, modes, mode) { return false }
   }
 

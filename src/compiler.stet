@@ -49,7 +49,6 @@ pub fn compile(modes: Modes) -> Table {
   prove every keys: Chars {
     audit.has_the_pending_keys(state_table, modes, start, keys.chars)
   } by {
-    meaning.every_typing_ends(modes, start, keys.chars)
     audit.pending_keys_follow(state_table, modes, start, keys.chars)
   }
 

@@ -103,7 +103,6 @@ pub fn Matcher.run(self, first_mode: Size, keys: [Char]) -> Run {
   var text = List<Char>(), pauses = List<Pause>(), mode = first_mode, watch = LoopWatch {}
   var unread = keys.reversed()  // A stack, with the next key last.
   loop {
-    invariant mode < @tries.size
     invariant ends(@modes, first_mode, keys) == ends(@modes, mode, unread.reversed())
 
     // This is why a search that repeats an open one means a loop.
@@ -141,6 +140,7 @@ pub fn Matcher.run(self, first_mode: Size, keys: [Char]) -> Run {
       unread.truncate(unread.size - 1)
     }
 
+    // So each time around makes just the match that the rules mean, and follows its switch.
     prove unread.reversed() == left_over(rules_in(@modes, input_mode), input)
     prove mode == next_mode(@modes, input_mode, input)
   }

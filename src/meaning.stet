@@ -236,6 +236,5 @@ pub proof fn other_modes_keep_out(
     }
   } by {
     kept_out_within(modes, others, mode, keys, key, steps.count)
-    makes_after(others, mode, keys, text, mode, steps)
   }
 }

@@ -24,7 +24,6 @@ pub proof fn stays_decided(modes: Modes, mode: Int, keys: [Char], more: [Char]) 
   key = more.last() else return
   earlier = more[..more.size - 1]
   stays_decided(modes, mode, keys, earlier)
-  prove keys + earlier + [key] == keys + more
   same_match(modes, mode, keys + earlier, key)
 }
 
@@ -99,13 +98,9 @@ proof fn one_more_key_ends(modes: Modes, mode: Int, keys: [Char], key: Char, ste
   decreases steps
 
   rules = rules_in(modes, mode)
-  prove each_rule_ends(modes, mode)
   if has_rule(rules, keys + [key]) { return }
   ends_as_the_rest_does(modes, mode, keys + [key])
-  if keys.is_empty() {
-    ends_as_the_rest_does(modes, next_mode(modes, mode, keys + [key]), [])
-    prove left_over(rules, keys + [key]) == []
-  } else {
+  if keys.size > 0 {
     same_match(modes, mode, keys, key)
     one_more_key_ends(modes, next_mode(modes, mode, keys), left_over(rules, keys), key, steps - 1)
   }
