@@ -1,18 +1,20 @@
 # Notes
 
 ## Open questions
-- **Should a mode count as reachable if only its own rules switch to it?** It does, as the ticket
-  says "no rule". So `mode kanna` isn't reported if a rule below it says `switch kanna`.
+- **Is it all right that text is committed later if there's an erase key?** Any pending key could
+  still be erased, so by rules 4, 5 and 14 its text has to wait. With `tokyo -> 東京` and
+  `tokyoto -> 東京都`, typing `tokyo` commits 東京 without an erase key, and leaves it pending with one.
 
 ## What must always hold
 1. The longest rule of the current mode that matches what I typed wins, whether or not it switches.
 2. My rule replaces the shared rule for the same keys, and leaves the other shared rules alone. For
    each mode and keys, the last file that has a rule for them wins, whether that rule is the mode's
    own or for every mode. Within one file, the mode's own wins.
-3. No key that I type is lost, even if a partial match fails or I stop in the middle of one.
+3. No key that I type is lost, even if a partial match fails or I stop in the middle of one. Only the
+   erase key removes one.
 4. Committed text is never taken back, whatever I type next.
 5. A character is committed as soon as nothing that I could type next would change it, across
-   switches too.
+   switches too. The erase key counts as something that I could type.
 6. Rules that could feed keys back forever, in any mode or through several, are rejected, and no
    others are rejected as a loop.
 7. After each key, `replay` shows what's committed, what would be added if I stopped there, and the
@@ -29,10 +31,17 @@
     tables show and replay as before.
 13. A `switch` or `start` that names no heading is a mistake. So is a mode that isn't the starting one
     and that no rule switches to, so a misspelled heading can't silently lose my rules.
+14. One press of the erase key erases exactly one pending key, the last, commits nothing and never
+    changes the mode. Typing goes on from the others. With none pending, it's committed as it is.
+15. Typing that doesn't use the erase key ends with the same text as it would without the `erase` line.
+16. Rule files with no `erase` line give the same table as before there was one, byte for byte.
+17. The last file with an `erase` line names the erase key for every mode. A rule that has that key
+    among its keys or kept keys is a mistake, even if the rule is replaced.
 
 ## Other rules that a user would notice
 - A key is one Unicode code point, and so is a character that's committed. Case matters, and nothing
-  is normalized, so `â` and `a` with a combining circumflex are different keys. There's no backspace.
+  is normalized, so `â` and `a` with a combining circumflex are different keys.
+- Erasing doesn't undo a match that's over. After `tt -> っ keep t`, it removes the t and leaves the っ.
 - A rule's text is never matched again. Only its kept keys are.
 - A rule may keep several keys, and keys that it didn't match. It may switch to its own mode.
 - Two rules for the same keys in one file are a mistake if both are under headings for the same mode,
@@ -40,7 +49,10 @@
 - All the mistakes in all the files are reported, in order of file and line, but only one for each
   line, and only the first loop. A line with a mistake gives no rule, so a later line doesn't count as
   repeating it, and it switches to nothing. But a rule or a `start` whose only mistake is to name a
-  mode that has no heading still counts.
+  mode that has no heading, or to have the erase key, still counts.
+- An `erase` line that has a mistake names no key, so rules are checked against the last good one. A
+  file's second `erase` is a mistake even if its first is too, or if a later file overrides it.
+- A mode counts as reachable even if only its own rules switch to it.
 - A `start` that a later file overrides has to name a heading too, and doesn't make that mode
   reachable. A file's second `start` is a mistake even if its first is too.
 - The rules below a heading that has a mistake are checked as if they were in a mode of their own.
