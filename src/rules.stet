@@ -22,6 +22,9 @@ pub data Mistake { place: Place, message: Text }
 // A mode's name, and where it was written.
 pub data Mention { name: Text, place: Place }
 
+// The key that an `erase` line names, and where that line is.
+pub data EraseKey { key: Char, place: Place }
+
 // What one file says. It can only be used if it has no mistakes.
 pub data Layer {
   rules: Rules = Map(),                 // Those above the first heading, which are for every mode.
@@ -29,6 +32,7 @@ pub data Layer {
   headings: List<Mention> = [],
   switches: List<Mention> = [],
   start: Mention? = none,
+  erase: EraseKey? = none,
   mistakes: List<Mistake> = [],
 }
 
@@ -44,6 +48,8 @@ type LineError =
   | bad_name
   | unprintable_name(Char)
   | second_start(Place)
+  | not_one_key
+  | second_erase(Place)
 
 fn LineError.message(self) -> Text {
   match self {
@@ -59,6 +65,8 @@ fn LineError.message(self) -> Text {
     :bad_name => "a mode's name can't be quoted, or be ->"
     :unprintable_name(c) => "unprintable {code_point(c)} in a mode's name"
     :second_start(first) => "this file already has a `start`, on line {first.line}"
+    :not_one_key => "expected `erase KEY`, with exactly one key (for Backspace, write \"\\b\")"
+    :second_erase(first) => "this file already has an `erase`, on line {first.line}"
   }
 }
 
@@ -67,7 +75,12 @@ fn code_point(c: Char) -> Text { "U+{Int(c).hex(4).upper_ascii()}" }
 // Where the next rule goes. Below a heading that has a mistake, rules are only checked.
 type Section = every_mode | mode(Text) | misnamed(Rules)
 
-type Reader { layer: Layer = Layer {}, section: Section = :every_mode, first_start: Place? = none }
+type Reader {
+  layer: Layer = Layer {},
+  section: Section = :every_mode,
+  first_start: Place? = none,
+  first_erase: Place? = none,
+}
 
 // Reads a rule file, which has at most one rule on each line. `file` names it in messages.
 pub fn parse(file: Str, source: [u8]) -> Layer {
@@ -134,6 +147,11 @@ fn Reader.add_line(edit self, line: [u8], place: Place) {
       @first_start = place
       @layer.start = Mention { name: only_name("start", line_words[1..]), place }
     }
+    [first, ..] if first.is_keyword("erase") => {
+      if @first_erase is some(earlier) { fail LineError.second_erase(earlier) }
+      @first_erase = place
+      @layer.erase = EraseKey { key: only_key(line_words[1..]), place }
+    }
     else => fail LineError.not_a_rule
   }
 }
@@ -144,6 +162,14 @@ fn only_name(keyword: Str, rest: [words.Word]) -> Text {
   if word.first_unprintable() is some(c) { fail LineError.unprintable_name(c) }
   if word.is_quoted or not words.is_name(word.chars) { fail LineError.bad_name }
   Text.from_chars(word.chars)
+}
+
+// Reads the words that follow `erase`.
+fn only_key(rest: [words.Word]) -> Char {
+  [word] = rest else fail LineError.not_one_key
+  if word.first_unprintable() is some(c) { fail LineError.unprintable_key(c) }
+  [key] = word.chars else fail LineError.not_one_key
+  key
 }
 
 fn Reader.add_rule(edit self, line_words: [words.Word], place: Place) {

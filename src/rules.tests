@@ -98,6 +98,31 @@ test "a file has at most one start" {
   expect mistakes("start a\nmode a\nstart a") == ["f:3 this file already has a `start`, on line 1"]
 }
 
+test "an erase line names one key, which is written as a rule's keys are" {
+  (word, key) = each(("<", '<'), (`"\b"`, '\u{8}'), (`"#"`, '#'), (`" "`, ' '), ("🔙", '🔙'))
+  layer = parse("f", "erase -> x\nmode a\nerase {word} # Oops.")
+  expect layer.mistakes.is_empty() and listed(layer.rules) == ["f:1 erase -> x"]
+  expect layer.erase == EraseKey { key, place: Place { file: "f", line: 3 } }
+}
+
+test "an erase line that doesn't name exactly one key is a mistake" {
+  rest = each("", `""`, "#", "bs", `\b`, "< >", "a\u{302}", `"->" x`)
+  expect mistakes("erase {rest}")
+    == ["f:1 expected `erase KEY`, with exactly one key (for Backspace, write \"\\b\")"]
+  expect parse("f", "erase {rest}").erase is none
+}
+
+test "an unprintable erase key has to be quoted" {
+  expect mistakes("erase \u{8}")
+    == ["f:1 unprintable U+0008 in keys that aren't quoted (remove it, or quote the word)"]
+}
+
+test "a file has at most one erase, even if its first is a mistake" {
+  first = each("<", ">", "bs")
+  expect mistakes("erase {first}\nmode a\nerase <").last()
+    == "f:3 this file already has an `erase`, on line 1"
+}
+
 test "keys are only repeated within one mode, or among the rules for every mode" {
   expect mistakes("k -> 1\nmode a\nk -> 2\nmode b\nk -> 3\nmode a\nk -> 4")
     == ["f:7 these keys already have a rule, on line 3"]
