@@ -162,6 +162,32 @@ test "a misspelled heading can't silently lose my rules" with scenarios {
   })
 }
 
+test "a wrong erase line is reported, and so is a rule that has the erase key" with scenarios {
+  (kana, mine, message) = each(
+    (
+      "ka -> か\n<< -> 《\n",
+      "erase <\n",
+      "kana.rules:2: < is the erase key (mine.rules:1), so no rule can match or keep it",
+    ),
+    (
+      "",
+      "erase -> x\nerase bs\n",
+      "mine.rules:2: expected `erase KEY`, with exactly one key (for Backspace, write \"\\b\")",
+    ),
+    (
+      "",
+      "erase <\nka -> か\nerase <\n",
+      "mine.rules:3: this file already has an `erase`, on line 1",
+    ),
+  )
+  with_tool(() => {
+    write_file("kana.rules", kana)
+    write_file("mine.rules", mine)
+    expect run_command("compile kana.rules mine.rules")
+      == CommandResult { exit_code: 1, stderr: "keytable: {message}\n" }
+  })
+}
+
 test "a loop through two layers is rejected, and the old table is left alone" with scenarios {
   with_tool(() => {
     write_file("mine", "t -> \"\" keep tt\n")

@@ -1,13 +1,16 @@
-// Layers the rule files into one set of rules for each mode, and checks the names that they use.
+// Layers the rule files into one set of rules for each mode, and checks the names and the erase key
+// that they use.
 import ./meaning
-import ./rules { Keys, Layer, Mention, Mistake, Rule, Rules }
+import ./rules { EraseKey, Keys, Layer, Mention, Mistake, Rule, Rules }
 import ./states { start, unnamed }
+import ./words
 
 // The modes are numbered as in a table, so the starting one is first.
 pub type Modes {
   pub readonly names: List<Text>,
   pub readonly rules: List<Rules>,
   pub readonly numbers: Map<Text, Size>,
+  pub readonly erase: Char?,
 }
   claim start < @names.size and @rules.size == @names.size
   claim every number, name in @names { @numbers.get(name) == number }
@@ -38,6 +41,7 @@ pub fn combine(layers: [Layer]) -> Layered {
     every heading in layer.headings { result.modes.numbers.has(heading.name) }
   }
 
+  claim result.modes.erase == erase_key(layers)?.key
   claim are_the_mistakes(result.mistakes, layers)
 
   // The other modes are sorted, so that the order of the headings makes no difference.
@@ -51,7 +55,10 @@ pub fn combine(layers: [Layer]) -> Layered {
   }
 
   layered = names.map(name => rules_for(layers, name))
-  Layered { modes: Modes { names, rules: layered, numbers }, mistakes: all_mistakes(layers) }
+  Layered {
+    modes: Modes { names, rules: layered, numbers, erase: erase_key(layers)?.key },
+    mistakes: all_mistakes(layers),
+  }
 }
 
 // Within one file, a mode's own rule comes before the one for every mode.
@@ -121,6 +128,23 @@ fn starting_mode(layers: [Layer]) -> Text {
   unnamed
 }
 
+fn erase_key(layers: [Layer]) -> EraseKey? {
+  // The last file with an `erase` decides.
+  claim every at, layer in layers {
+    if layer.erase is not none and layers[at + 1..].all(later => later.erase is none) {
+      result == layer.erase
+    }
+  }
+
+  claim if layers.all(layer => layer.erase is none) { result is none }
+
+  for layer in reverse layers {
+    if layer.erase is some(chosen) { return chosen }
+  }
+
+  none
+}
+
 fn headed_modes(layers: [Layer]) -> Set<Text> {
   claim every name: Text { result.has(name) == has_heading(layers, name) }
 
@@ -164,32 +188,50 @@ fn entered_modes(layers: [Layer]) -> Set<Text> {
   entered
 }
 
-// No file's own mistake is lost, and there are more just if some name is wrong.
+spec fn are_without(written: Rules, key: Char) -> Bool {
+  every keys, rule in written { not keys.has(key) and not rule.kept.has(key) }
+}
+
+spec fn is_without(layer: Layer, key: Char) -> Bool {
+  are_without(layer.rules, key)
+    and (every _, own in layer.own_rules { are_without(own, key) })
+    and every _, stray in layer.misnamed { are_without(stray, key) }
+}
+
+// Whether this file's names are right, and none of its rules matches or keeps the erase key.
+spec fn fits_in(layer: Layer, layers: [Layer]) -> Bool {
+  are_names_right(layer, layers)
+    and if erase_key(layers) is some(erase) { is_without(layer, erase.key) }
+}
+
+// No file's own mistake is lost, and there are more just if some file doesn't fit in with the rest.
 spec fn are_the_mistakes(mistakes: [Mistake], layers: [Layer]) -> Bool {
   own = layers.flat_map(layer => layer.mistakes)
   has_own = every layer in layers {
     every mistake in layer.mistakes { mistakes.has(mistake) }
   }
 
-  if layers.all(layer => are_names_right(layer, layers)) {
+  if layers.all(layer => fits_in(layer, layers)) {
     has_own and mistakes == own
   } else {
     has_own and mistakes.size > own.size
   }
 }
 
-// Each file's own mistakes, along with those in its names, in order of their lines.
+// Each file's own mistakes, along with those that depend on the other files, in order of their
+// lines.
 fn all_mistakes(layers: [Layer]) -> List<Mistake> {
   claim are_the_mistakes(result, layers)
 
   headed = headed_modes(layers)
+  erase = erase_key(layers)
   var accounted_for = entered_modes(layers), mistakes = List<Mistake>()
   for at, layer in layers {
     invariant every done in layers[..at] {
       every mistake in done.mistakes { mistakes.has(mistake) }
     }
 
-    invariant if layers[..at].all(done => are_names_right(done, layers)) {
+    invariant if layers[..at].all(done => fits_in(done, layers)) {
       mistakes == layers[..at].flat_map(done => done.mistakes)
         and every name: Text { accounted_for.has(name) == is_entered(layers, name) }
     } else {
@@ -197,7 +239,7 @@ fn all_mistakes(layers: [Layer]) -> List<Mistake> {
     }
 
     misnamed = lacking_headings(layer, headed) + never_entered(layer.headings, edit accounted_for)
-    mistakes.extend(merged(layer.mistakes, misnamed))
+    mistakes.extend(merged(layer.mistakes, one_to_a_line(misnamed, erase_clashes(layer, erase))))
   }
 
   mistakes
@@ -230,6 +272,40 @@ fn never_entered(headings: [Mention], edit accounted_for: Set<Text>) -> List<Mis
   }
 
   mistakes
+}
+
+// Every rule that was written counts, even if it's replaced.
+fn erase_clashes(layer: Layer, erase: EraseKey?) -> List<Mistake> {
+  claim result.is_empty() == if erase is some(chosen) { is_without(layer, chosen.key) }
+
+  chosen = erase else return []
+  var mistakes = clashes_in(layer.rules, chosen)
+  for _, own in layer.own_rules { mistakes.append(clashes_in(own, chosen)) }
+  for _, stray in layer.misnamed { mistakes.append(clashes_in(stray, chosen)) }
+  mistakes
+}
+
+fn clashes_in(written: Rules, erase: EraseKey) -> List<Mistake> {
+  claim result.is_empty() == are_without(written, erase.key)
+
+  message =
+    "{words.spell([erase.key])} is the erase key ({erase.place}), so no rule can match or keep it"
+  var mistakes = List<Mistake>()
+  for keys, rule in written {
+    if keys.has(erase.key) or rule.kept.has(erase.key) {
+      mistakes.push(Mistake { place: rule.place, message })
+    }
+  }
+
+  mistakes
+}
+
+// Adds those of `more` whose lines have no mistake yet.
+fn one_to_a_line(mistakes: [Mistake], more: [Mistake]) -> List<Mistake> {
+  claim result.is_empty() == (mistakes.is_empty() and more.is_empty())
+
+  lines = Set.of(mistakes.map(mistake => mistake.place.line))
+  mistakes + more.filter(mistake => not lines.has(mistake.place.line))
 }
 
 // `mistakes` are already in order.

@@ -73,3 +73,37 @@ test "mistakes in names come in order with the others, one to a line" {
   expect mistakes(source + " | start x").map(mistake => copy mistake.cut(' ').0)
     == ["1:2", "1:3", "1:4", "1:5", "1:6", "2:1", "2:2", "2:3"]
 }
+
+test "the last file with an erase line names the key" {
+  expect modes_of("a -> 1").erase is none
+  expect modes_of("erase < | mode x; erase > | a -> 1").erase == '>'
+}
+
+test "a rule that has the erase key is reported, with the line that named the key" {
+  expect mistakes(`a -> 1; "a\b" -> 2 | erase "\b"`)
+    == [`1:2 "\u0008" is the erase key (2:1), so no rule can match or keep it`]
+}
+
+fn bad_lines(source: Str) -> Text {
+  combine(layers_of(source)).mistakes.map(mistake => "{mistake.place}").join(" ")
+}
+
+test bad_lines {
+  // The erase key can't be among a rule's keys or kept keys, but may be in its text.
+  "< -> 1; a<b -> 2; c -> 3 keep d<; e -> <; erase <"       => "1:1 1:2 1:3"
+  "erase < | mode x; a< -> 1 keep <"                        => "2:2"
+
+  // Even a rule that's replaced is a mistake, but only for the key that wins.
+  "a -> 1 keep <; mode x; a -> 2 keep < | a -> 3; erase <"  => "1:1 1:3"
+  "erase <; < -> 1; > -> 2 | erase >"                       => "1:3"
+
+  // An erase line that has a mistake names no key.
+  "erase <; erase >; < -> 1; > -> 2 | erase >>"             => "1:2 1:3 2:1"
+
+  // They come in order with the others, one to a line, even below a bad heading.
+  "erase <; mode x; < -> 1; a; mode y; < -> 2 switch z; mode x; a< -> 3; < -> 4" => "1:3 1:4 1:5 1:6 1:8 1:9"
+  "erase <; mode; < -> 1; mode; < -> 2"                     => "1:2 1:3 1:4 1:5"
+
+  // The rule still counts, as a way into a mode and as the first for its keys.
+  "erase <; mode x; a -> 1 keep < switch y; a -> 2; mode y" => "1:3 1:4"
+}

@@ -29,6 +29,7 @@ pub data EraseKey { key: Char, place: Place }
 pub data Layer {
   rules: Rules = Map(),                 // Those above the first heading, which are for every mode.
   own_rules: Map<Text, Rules> = Map(),  // Those below the headings, by their mode's name.
+  misnamed: Map<Int, Rules> = Map(),    // Those below a heading that has a mistake, by its line.
   headings: List<Mention> = [],
   switches: List<Mention> = [],
   start: Mention? = none,
@@ -73,7 +74,7 @@ fn LineError.message(self) -> Text {
 fn code_point(c: Char) -> Text { "U+{Int(c).hex(4).upper_ascii()}" }
 
 // Where the next rule goes. Below a heading that has a mistake, rules are only checked.
-type Section = every_mode | mode(Text) | misnamed(Rules)
+type Section = every_mode | mode(Text) | misnamed(line: Int)
 
 type Reader {
   layer: Layer = Layer {},
@@ -89,7 +90,7 @@ pub fn parse(file: Str, source: [u8]) -> Layer {
     place = Place { file, line: index + 1 }
     reader.add_line(line, place) catch error {
       reader.layer.mistakes.push(Mistake { place, message: error.message() })
-      if is_meant_as_heading(line.utf8_lossy()) { reader.section = :misnamed(Map()) }
+      if is_meant_as_heading(line.utf8_lossy()) { reader.section = :misnamed(place.line) }
     }
   }
 
@@ -194,7 +195,7 @@ fn Reader.add_rule(edit self, line_words: [words.Word], place: Place) {
   match edit @section {
     :every_mode => add_once(edit @layer.rules, keys, rule)
     :mode(name) => add_once(edit @layer.own_rules.get_or_insert(name, Map()), keys, rule)
-    :misnamed(unused) => add_once(edit unused, keys, rule)
+    :misnamed(line) => add_once(edit @layer.misnamed.get_or_insert(line, Map()), keys, rule)
   }
 
   if switch is some(name) { @layer.switches.push(Mention { name, place }) }
