@@ -228,7 +228,7 @@ fn can_wait(
     and (other == state.retry or are_moves_settled(state_table, modes, mode, partials, keys, other))
 }
 
-// Tries following `keys` with each key that has a move in `state`.
+// Tries following `keys` with each key that has a move in `state`, apart from the erase key.
 fn are_moves_settled(
   state_table: Table,
   modes: Modes,
@@ -243,6 +243,6 @@ fn are_moves_settled(
 
   state_table.states[state].moves.all((key, _) => {
     longer = keys + [key]
-    partials.has(longer) or is_settled(state_table, modes, mode, longer)
+    modes.erase == key or partials.has(longer) or is_settled(state_table, modes, mode, longer)
   })
 }

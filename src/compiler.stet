@@ -84,7 +84,7 @@ fn plain_states(matcher: Matcher) -> List<State> {
     Move { text: run.text[..pause.text_size], next: state_of[pause.spot] }
   }))
 
-  state_of.keys().map(spot => {
+  var plain = state_of.keys().map(spot => {
     run = runs[spot.mode][spot.node]
     State {
       pending: matcher.node_at(spot).keys,
@@ -94,6 +94,9 @@ fn plain_states(matcher: Matcher) -> List<State> {
       retry: run.last_mode,
     }
   })
+
+  if matcher.modes.erase is some(erase) { add_erase_moves(edit plain, erase, matcher, state_of) }
+  plain
 }
 
 // Runs the keys of each of a mode's nodes.
@@ -135,4 +138,15 @@ fn moves_of(run: Run, matcher: Matcher, arrivals: [List<Move>]) -> Map<Char, Mov
   }
 
   moves
+}
+
+// The erase key leads from each node's state back to its parent's. A root has no move for it, so
+// it's committed there like any key that no rule has.
+fn add_erase_moves(edit plain: [State], erase: Char, matcher: Matcher, state_of: Map<Spot, Size>) {
+  for spot, parent in state_of {
+    for _, node in matcher.node_at(spot).children {
+      child = state_of.get(Spot { mode: spot.mode, node }) else continue
+      plain[child].moves[erase] = Move { text: [], next: parent }
+    }
+  }
 }

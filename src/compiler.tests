@@ -100,32 +100,32 @@ fn screen(source: Str, keys: Str) -> Text {
 
 test screen {
   // It waits while something could still change, and no longer.
-  "n -> ん; na -> な", "n"                          => "|ん"
-  "n -> ん; na -> な", "na"                         => "な|"
-  "ka -> か", "k"                                   => "|k"
+  "n -> ん; na -> な", "n"                             => "|ん"
+  "n -> ん; na -> な", "na"                            => "な|"
+  "ka -> か", "k"                                      => "|k"
 
   // Every rule that could still win begins the same way.
-  "ka -> か; kan -> かん", "ka"                     => "か|"
-  "ka -> か; kan -> かん", "kan"                    => "かん|"
-  "ka -> か; kan -> かん", "kak"                    => "か|k"
-  "a -> xy; ab -> xz", "a"                          => "x|y"
+  "ka -> か; kan -> かん", "ka"                        => "か|"
+  "ka -> か; kan -> かん", "kan"                       => "かん|"
+  "ka -> か; kan -> かん", "kak"                       => "か|k"
+  "a -> xy; ab -> xz", "a"                             => "x|y"
 
   // The rule's text begins with the keys that would be committed if it didn't match.
-  "Muel -> Mül", "Mu"                               => "M|u"
+  "Muel -> Mül", "Mu"                                  => "M|u"
 
   // It's only certain because of what the kept key will become.
-  `a -> X; ab -> "" keep c; c -> XY; cd -> XZ`, "a" => "X|"
-  `a -> X; ab -> "" keep c; c -> XY; cd -> Z`, "a"  => "|X"
+  `a -> X; ab -> "" keep c; c -> XY; cd -> XZ`, "a"    => "X|"
+  `a -> X; ab -> "" keep c; c -> XY; cd -> Z`, "a"     => "|X"
 
   // After the a, the b's own rule for c can't apply, so its text doesn't count against the Y.
-  "a -> X keep b; ac -> XYZ; b -> Y; bc -> W", "a"  => "XY|"
+  "a -> X keep b; ac -> XYZ; b -> Y; bc -> W", "a"     => "XY|"
 
   // Any number of keys may come before the text does.
-  `a -> X; aa -> "" keep a`, "aaa"                  => "X|"
+  `a -> X; aa -> "" keep a`, "aaa"                     => "X|"
 
   // What's certain can depend on a key that's far ahead.
-  "a -> XYZ; abcdefgh -> XYW; ab -> XY", "a"        => "XY|Z"
-  "a -> XYZ; abcdefgh -> XW; ab -> XY", "a"         => "X|YZ"
+  "a -> XYZ; abcdefgh -> XYW; ab -> XY", "a"           => "XY|Z"
+  "a -> XYZ; abcdefgh -> XW; ab -> XY", "a"            => "X|YZ"
 
   // That key may come after a move back to an earlier state, which takes another round to find.
   `c -> X; cz -> "" keep b; b -> X; bz -> "" keep a; a -> X; az -> Y`, "c" => "|X"
@@ -133,6 +133,27 @@ test screen {
   // It's certain whichever mode the keys turn out to be matched in.
   `mode x; a -> "" keep b switch y; ac -> XZ; mode y; b -> XY`, "a" => "X|Y"
   `mode x; a -> "" keep b switch y; ac -> X; mode y; b -> X; bd -> Y`, "a" => "|X"
+
+  // Each press of the erase key removes a pending key. If there's none, it's committed.
+  "erase <; ka -> か; kya -> きゃ", "ky<"              => "|k"
+  "erase <; ka -> か; kya -> きゃ", "ky<a"             => "か|"
+  "erase <; ka -> か; kya -> きゃ", "ky<<"             => "|"
+  "erase <; ka -> か; kya -> きゃ", "ky<<<"            => "<|"
+  "erase <", "a<"                                      => "a<|"
+
+  // It removes a kept key like any other, and doesn't undo a match that's over.
+  "erase <; tt -> っ keep t", "tt<"                    => "っ|"
+  `erase <; a -> "" keep bc; bcd -> 1; be -> 2`, "a<e" => "2|"
+  "erase <; n -> ん; na -> な; ka -> か", "nk<a"       => "んa|"
+
+  // A switch that's still pending isn't made, and one that's over isn't undone.
+  "erase <; mode x; a -> 1 switch y; ab -> 2; c -> 3; mode y", "a<c" => "3|"
+  "erase <; mode x; a -> 1 keep b switch y; mode y; bc -> 2; c -> 3", "a<<c" => "1<3|"
+
+  // Text isn't certain while its keys could still be erased.
+  "erase <; ka -> か; kan -> かん; ki -> き", "ka"     => "|か"
+  "erase <; ka -> か; kan -> かん; ki -> き", "ka<i"   => "き|"
+  "erase <; a -> XY; abcde -> XZ", "abcd"              => "|XYbcd"
 }
 
 test "what's committed is exactly what the model finds to be certain" (seed: u64) {

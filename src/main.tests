@@ -509,6 +509,69 @@ test "--out replaces either kind of table with either" with scenarios {
   })
 }
 
+fn with_erase_key(scene: fn()) {
+  kana = """
+    erase "\\b"
+    ;k -> "" switch kana
+    mode kana
+    a -> あ
+    ka -> か
+    kya -> きゃ
+    ta -> た
+    n -> ん
+    na -> な
+    nya -> にゃ
+    tt -> っ keep t
+
+    """
+  with_tool(() => {
+    write_file("kana.rules", kana)
+    write_file("vi.rules", ";v -> \"\" switch vi\nmode vi\nee -> \"\" keep ê\nêj -> ệ\n")
+    write_file("mine.rules", "mode vi\nerase <\n[ -> <\n")
+    scene()
+  })
+}
+
+test "Backspace erases a mistyped key, or is left to my editor" with scenarios {
+  bs = "\u{8}"
+  samples = "ky{bs}a\nky{bs}{bs}a\nny{bs}\nka{bs}\nk{bs}{bs}a\n;{bs}ka\n;vVee{bs}j\nky<a\n"
+  with_erase_key(() => {
+    expect run_command("compile kana.rules vi.rules -o t.json") == CommandResult {}
+    expect run_command("replay t.json --final", input: samples)
+      == CommandResult { stdout: "か\nあ\nん\nか{bs}\n{bs}あ\nか\nVj\nky<あ\n" }
+  })
+}
+
+test "my erase key replaces the shared one in every mode, and gets a row" with scenarios {
+  expected = """
+    key    mode  committed  pending  pending keys
+    k      kana             k        k
+    y      kana             ky       ky
+    <      kana             k        k
+    a      kana  か
+    <      kana  か<
+    (end)  kana  か<
+
+    """
+  with_erase_key(() => {
+    expect run_command("compile kana.rules vi.rules mine.rules -o t.json") == CommandResult {}
+    expect run_command("replay t.json --final", input: "ky<a\nky\u{8}a\n;v;<e[;kny<a\nttan\n")
+      == CommandResult { stdout: "か\nky\u{8}あ\ne<な\nったん\n" }
+    expect run_command("replay t.json 'ky<a<'") == CommandResult { stdout: expected }
+  })
+}
+
+test "the erase key is saved as an ordinary move, so other programs need no change" with scenarios {
+  with_tool(() => {
+    write_file("mine", "n -> ん\nna -> な\nerase \"\\b\"\n")
+    expect run_command("compile mine").stdout
+      == `{"states":[{"pending":"","fallback":"","moves":{"n":{"text":"","next":1}}},`
+        + `{"pending":"n","fallback":"ん","moves":{"a":{"text":"な","next":0},`
+        + `"\b":{"text":"","next":0}}}]}`
+        + "\n"
+  })
+}
+
 // What `replay` should print, if all the keys and text are letters. `mode` is the starting one, or
 // is empty if there are no modes.
 fn model_replay(model_rules: [ModelRule], typing: Str, mode: Str = "") -> Text {
