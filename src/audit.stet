@@ -106,6 +106,12 @@ pub fn passes(state_table: Table, modes: Modes) -> Bool {
     if not passes_in(state_table, modes, mode) { return false }
   }
 
+  erase = modes.erase else return true
+  if modes.rules.any(rules => rules.any((_, rule) => rule.kept.has(erase))) { return false }
+  for state in 0..state_table.states.size {
+    if not can_erase(state_table, state, erase) { return false }
+  }
+
   true
 }
 
@@ -245,4 +251,20 @@ fn are_moves_settled(
     longer = keys + [key]
     modes.erase == key or partials.has(longer) or is_settled(state_table, modes, mode, longer)
   })
+}
+
+// Whether the erase key leads from this state to where all but the last of its pending keys would,
+// and is only committed if there are none.
+fn can_erase(state_table: Table, state: Size, erase: Char) -> Bool {
+  before = state_table.states[state]
+  left = before.pending[..max(before.pending.size - 1, 0)]
+  pressed = state_table.press(state, erase)
+  after = state_table.states[pressed.next]
+  retyped = state_table.feed(left, before.mode)
+  (if before.pending.is_empty() { pressed.text == [erase] } else { pressed.text.is_empty() })
+    and after.pending == left
+    and after.mode == before.mode
+    and not left.has(erase)
+    and retyped.next == pressed.next
+    and retyped.text.is_empty()
 }

@@ -1,6 +1,6 @@
 import ./compiler
 import ./helpers { modes_of }
-import ./states { start }
+import ./states { Move, start }
 
 const office = "n -> ん; na -> な; nya -> にゃ; yo -> よ; tt -> っ keep t"
 
@@ -68,5 +68,27 @@ test "a table fails the audit if any one state has the wrong mode, or retries in
     mode = 1 - mode
     expect Table.from_states(damaged, complete.modes) is some(wrong)
       and not passes(wrong, modes_of(switching))
+  }
+}
+
+const erasing = "erase <; " + switching
+
+test "a table fails the audit of rules that have another erase key, or none" {
+  other = each(switching, erasing.replace("<", "!"))
+  expect not passes(compiler.compile(modes_of(other)), modes_of(erasing))
+  expect not passes(compiler.compile(modes_of(erasing)), modes_of(other))
+}
+
+test "a table fails the audit if the erase key does anything else in any one state" {
+  complete = compiler.compile(modes_of(erasing))
+  text = each("", "<", "a").char_list()
+  for index in 0..complete.states.size {
+    for next in 0..complete.states.size {
+      move = Move { text, next }
+      var damaged = copy complete.states
+      damaged[index].moves['<'] = move
+      expect Table.from_states(damaged, complete.modes) is some(changed)
+        and passes(changed, modes_of(erasing)) == (move == complete.press(index, '<'))
+    }
   }
 }
