@@ -235,6 +235,49 @@ test "with modes, the table is the model's after every key, or the loop is the m
   }
 }
 
+// The model's text is all that's certain, since every pending key could yet be erased.
+test "with an erase key, the table is the model's after every key" (seed: u64) {
+  var rng = random.new(seed)
+  for _ in 0..5 {
+    written = model.random_rules_with_modes(edit rng)
+    model_rules = model.layered([written])
+    layered = modes_of("{model.source(written)} | {model.headings} erase <")
+    compiled_table = compile(layered) catch _ { continue }
+    typing = model.random_erasing(edit rng, model_rules).char_list()
+    var progress = Progress { mode: "p" }
+    for at, key in typing {
+      progress = progress.press(model_rules, key)
+      fed = compiled_table.feed(typing[..=at])
+      state = compiled_table.states[fed.next]
+      expect progress == Progress {
+        text: Text.from_chars(fed.text),
+        pending: Text.from_chars(state.pending),
+        mode: compiled_table.modes[state.mode],
+      }
+
+      expect model.finish(model_rules, progress.pending, progress.mode) == Progress {
+        text: Text.from_chars(state.fallback),
+        mode: compiled_table.modes[state.retry],
+      }
+    }
+  }
+}
+
+test "an erase line changes neither the text of other typing, nor what's a loop" (seed: u64) {
+  var rng = random.new(seed)
+  for _ in 0..5 {
+    written = model.random_rules_with_modes(edit rng)
+    source = "{model.source(written)} | {model.headings}"
+    keys = model.random_typing(edit rng, written)
+    text = typed(source, keys) catch _ {
+      expect typed("{source} erase <", keys) fails matcher.Endless { .. }
+      continue
+    }
+
+    expect typed("{source} erase <", keys) == text
+  }
+}
+
 // These rules only put in capitals the keys that they don't keep, so every key can be accounted
 // for.
 test "no key is lost, repeated or moved, even in a long typing" (seed: u64) {

@@ -77,6 +77,13 @@ pub fn Progress.after(self, rules: [ModelRule], keys: Str) -> Progress {
   progress
 }
 
+// Types one key, where < is the erase key.
+pub fn Progress.press(self, rules: [ModelRule], key: Char) -> Progress {
+  if key != '<' { return @after(rules, "{key}") }
+  if @pending.is_empty() { return Progress { ..self, text: @text + "<" } }
+  Progress { ..self, pending: @pending[..@pending.size - 1] }
+}
+
 // Every typing of up to `max_keys` keys. No rule has the key z.
 pub fn typings(max_keys: Int) -> List<Text> {
   if max_keys == 0 { return [""] }
@@ -126,6 +133,16 @@ pub fn random_typing(edit rng: random.Rng, rules: [ModelRule]) -> Text {
   var keys = ""
   for _ in 0..1 + rng.below(4) {
     keys.add(random_part(edit rng, rules) + random_word(edit rng, "abcz", 0, 1))
+  }
+
+  keys
+}
+
+// The same, with the erase key pressed now and then, and often several times.
+pub fn random_erasing(edit rng: random.Rng, rules: [ModelRule]) -> Text {
+  var keys = ""
+  for _ in 0..1 + rng.below(4) {
+    keys.add(random_typing(edit rng, rules) + random_word(edit rng, "<", 0, 3))
   }
 
   keys
