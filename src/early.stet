@@ -35,6 +35,7 @@ fn shift(edit state: State, known: [Char], certain: [List<Char>]) {
 // move. It's then cut back to what every move agrees with. A move's future includes the certain
 // text of its next state, so this repeats until nothing changes.
 fn certain_texts(plain: [State]) -> List<List<Char>> {
+  require plain.all(state => state.moves.all((_, move) => move.next < plain.size))
   claim is_estimate(plain, result) and are_agreed_from(0, plain, result)
 
   var certain = plain.map(state => state.fallback), has_changed = true
@@ -46,6 +47,9 @@ fn certain_texts(plain: [State]) -> List<List<Char>> {
     // Most moves lead to a later state, so going backward takes fewer rounds.
     for index, state in reverse plain {
       invariant has_changed or are_agreed_from(index, plain, certain)
+
+      // Erasing leads backward, so a long rule takes a round for each key. This keeps those cheap.
+      if certain[index].is_empty() { continue }
 
       for key, move in state.moves {
         invariant has_changed or are_agreed_from(index + 1, plain, certain)

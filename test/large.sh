@@ -37,6 +37,13 @@ printf 'a -> XY\n%s -> XZ\n' "$long" > long
 "$PROGRAM" replay table.json "$long" | awk 'NR > 1 { print $2 }' | uniq -c | tr -d " " > committed
 printf "299X\n2XZ\n" | cmp - committed
 
+# With an erase key, the X has to wait, since all 299 pending keys can be erased.
+echo 'erase !' > erase
+"$PROGRAM" compile long erase -o table.json
+back=$(printf '!%.0s' $(seq 298))
+"$PROGRAM" replay table.json --final "${long%b}!bb" "${long%b}$back" "${long%b}$back!!" > erased
+printf 'XZ\nXY\n!\n' | cmp - erased
+
 # Four modes, one with 20,000 words, take about the space that they take apart. Any word's partial
 # match may fall back into another mode.
 seq 100000 7 239999 | sed 's/.*/& -> <&>/' > words
@@ -50,6 +57,11 @@ done > small
 "$PROGRAM" compile switches large small -o table.json
 [ "$(wc -c < table.json)" -lt $(($(wc -c < apart.json) * 5 / 4)) ]
 [ "$("$PROGRAM" replay table.json --final "100007b12c3w239993 1091")" = "<100007>bbc<239993> 10aa" ]
+
+# An erase key adds little to that.
+"$PROGRAM" compile switches large small erase -o erasing.json
+[ "$(wc -c < erasing.json)" -lt $(($(wc -c < table.json) * 5 / 4)) ]
+[ "$("$PROGRAM" replay erasing.json --final '10011!!007!b1')" = '<100007>!b' ]
 
 # A key that's handed through 1,000 modes, and then round them forever.
 seq 1 999 | awk '{ print "mode m" $1; print "k -> x keep k switch m" $1 + 1 }' > chain
