@@ -1,11 +1,12 @@
 // Checks a finished table against its rules, using nothing from the compiler. It tries a finite set
 // of typings, and a proof shows that a table that passes is right for every typing.
 import ./meaning {
-  Steps, first_text, has_rule, is_decided, is_mode, left_over, next_mode, rules_in,
+  Steps, first_text, has_rule, have_same_rules, is_decided, is_mode, lacks_erase, left_over,
+  next_mode, rules_in,
 }
 import ./modes { Modes }
 import ./rules { Rules }
-import ./states { Chars, Table }
+import ./states { Chars, Table, start }
 
 part proofs/audit
 
@@ -38,12 +39,21 @@ pub spec fn shows_pending(state_table: Table, modes: Modes, mode: Int, keys: [Ch
 }
 
 spec fn is_right_in(state_table: Table, modes: Modes, mode: Int) -> Bool {
-  (every keys: Chars { obeys(state_table, modes, mode, keys.chars) })
-    and every keys: Chars { shows_pending(state_table, modes, mode, keys.chars) }
+  every keys: Chars {
+    if lacks_erase(modes, keys.chars) {
+      obeys(state_table, modes, mode, keys.chars)
+        and shows_pending(state_table, modes, mode, keys.chars)
+    }
+  }
 }
 
 pub spec fn always_obeys(state_table: Table, modes: Modes) -> Bool {
-  every mode in 0..modes.names.size { is_right_in(state_table, modes, mode) }
+  meaning.never_keeps_erase(modes)
+    and every mode in 0..modes.names.size { is_right_in(state_table, modes, mode) }
+}
+
+pub spec fn always_erases(state_table: Table, erase: Char) -> Bool {
+  every state in 0..state_table.states.size { erases_well(state_table, state, erase) }
 }
 
 pub spec fn has_the_text(state_table: Table, modes: Modes, mode: Int, keys: [Char]) -> Bool {
@@ -69,6 +79,7 @@ pub spec fn has_the_pending_keys(
 // `obeys` speaks of one match, so it only fixes the text of keys that are used up in the end.
 pub proof fn text_follows(state_table: Table, modes: Modes, mode: Int, keys: [Char]) {
   require always_obeys(state_table, modes), is_mode(modes, mode), meaning.ends(modes, mode, keys)
+  require lacks_erase(modes, keys)
   claim has_the_text(state_table, modes, mode, keys)
 
   prove every steps: Steps {
@@ -82,6 +93,7 @@ pub proof fn text_follows(state_table: Table, modes: Modes, mode: Int, keys: [Ch
 
 pub proof fn pending_keys_follow(state_table: Table, modes: Modes, mode: Int, keys: [Char]) {
   require always_obeys(state_table, modes), is_mode(modes, mode), meaning.ends(modes, mode, keys)
+  require lacks_erase(modes, keys)
   claim has_the_pending_keys(state_table, modes, mode, keys)
 
   prove every steps: Steps {
@@ -93,6 +105,42 @@ pub proof fn pending_keys_follow(state_table: Table, modes: Modes, mode: Int, ke
   }
 }
 
+// An `erase` line doesn't change the text of typing that doesn't use its key.
+pub proof fn other_typing_is_unchanged(
+  erasing: Table,
+  modes: Modes,
+  plain: Table,
+  plain_modes: Modes,
+  keys: [Char],
+) {
+  require always_obeys(erasing, modes), always_obeys(plain, plain_modes)
+  require have_same_rules(modes, plain_modes), plain_modes.erase is none
+  require meaning.ends(modes, start, keys), lacks_erase(modes, keys)
+  claim erasing.text_of(start, keys) == plain.text_of(start, keys)
+
+  prove every steps: Steps {
+    if meaning.ends_within(modes, start, keys, steps.count) {
+      erasing.text_of(start, keys) == plain.text_of(start, keys)
+    }
+  } by {
+    meaning.same_within(modes, plain_modes, start, keys, steps.count)
+    text_by_steps(erasing, modes, start, keys, steps.count)
+    text_by_steps(plain, plain_modes, start, keys, steps.count)
+  }
+}
+
+// These keys, and those that follow the press, may include the erase key too.
+pub proof fn erasing_follows(state_table: Table, keys: [Char], erase: Char) {
+  require always_erases(state_table, erase)
+  claim state_table.erases_and_goes_on(keys, erase)
+
+  one_more_key(state_table, start, keys, erase)
+  prove erases_well(state_table, state_table.reached(start, keys), erase)
+  prove every more: Chars { state_table.goes_on_from_pending(keys + [erase], more.chars) } by {
+    goes_on(state_table, keys + [erase], more.chars)
+  }
+}
+
 // Keys that are the beginning of a longer rule, and so may have to wait.
 type Partials = Set<List<Char>>
 
@@ -100,6 +148,8 @@ pub fn passes(state_table: Table, modes: Modes) -> Bool {
   claim if result {
     state_table.modes == modes.names and always_obeys(state_table, modes)
   }
+
+  claim if result and modes.erase is some(key) { always_erases(state_table, key) }
 
   if state_table.modes != modes.names { return false }
   for mode in 0..modes.names.size {
@@ -137,11 +187,15 @@ fn passes_in(state_table: Table, modes: Modes, mode: Size) -> Bool {
     if not can_wait(state_table, modes, mode, partials, keys) { return false }
   }
 
-  prove every keys: Chars { obeys(state_table, modes, mode, keys.chars) } by {
+  prove every keys: Chars {
+    if lacks_erase(modes, keys.chars) { obeys(state_table, modes, mode, keys.chars) }
+  } by {
     audit_suffices(state_table, modes, mode, partials, keys.chars)
   }
 
-  prove every keys: Chars { shows_pending(state_table, modes, mode, keys.chars) } by {
+  prove every keys: Chars {
+    if lacks_erase(modes, keys.chars) { shows_pending(state_table, modes, mode, keys.chars) }
+  } by {
     audit_suffices(state_table, modes, mode, partials, keys.chars)
     partial_is_undecided(rules, partials, keys.chars)
   }
@@ -256,6 +310,8 @@ fn are_moves_settled(
 // Whether the erase key leads from this state to where all but the last of its pending keys would,
 // and is only committed if there are none.
 fn can_erase(state_table: Table, state: Size, erase: Char) -> Bool {
+  claim if result { erases_well(state_table, state, erase) }
+
   before = state_table.states[state]
   left = before.pending[..max(before.pending.size - 1, 0)]
   pressed = state_table.press(state, erase)

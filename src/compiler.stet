@@ -2,27 +2,47 @@
 import ./audit
 import ./early
 import ./matcher { Matcher, Run, Spot, root }
-import ./meaning
+import ./meaning { lacks_erase }
 import ./modes { Modes }
-import ./states { Chars, Move, State, Table, start }
+import ./states { Chars, Move, State, Table }
 
 // Fails with `matcher.Endless` if some typing would feed keys back forever.
 pub fn compile(modes: Modes) -> Table {
   claim if succeeds { result.modes == modes.names }
   claim if succeeds { audit.always_obeys(result, modes) }
 
-  // In any mode, no typing is fed back forever, and the final text and the last mode are what the
-  // rules make of it.
+  // In any mode, no typing is fed back forever.
   claim if succeeds {
     every mode in 0..modes.names.size {
-      every keys: Chars { audit.has_the_text(result, modes, mode, keys.chars) }
+      every keys: Chars { meaning.ends(modes, mode, keys.chars) }
+    }
+  }
+
+  // Until the erase key is pressed, the final text and the last mode are what the rules make of it.
+  claim if succeeds {
+    every mode in 0..modes.names.size {
+      every keys: Chars {
+        if lacks_erase(modes, keys.chars) { audit.has_the_text(result, modes, mode, keys.chars) }
+      }
     }
   }
 
   // The pending keys are the ones that are waiting to see whether a longer rule matches, and the
   // mode is the one that they're waiting in.
   claim if succeeds {
-    every keys: Chars { audit.has_the_pending_keys(result, modes, start, keys.chars) }
+    every mode in 0..modes.names.size {
+      every keys: Chars {
+        if lacks_erase(modes, keys.chars) {
+          audit.has_the_pending_keys(result, modes, mode, keys.chars)
+        }
+      }
+    }
+  }
+
+  // After any typing, a press erases one pending key. Typing goes on as if from the others alone,
+  // so the claims above apply again.
+  claim if succeeds and modes.erase is some(erase) {
+    every keys: Chars { result.erases_and_goes_on(keys.chars, erase) }
   }
 
   // Rules are only rejected for a typing that really would be fed back forever.
@@ -40,16 +60,35 @@ pub fn compile(modes: Modes) -> Table {
     Table.from_states(early.release(plain), modes.names) else panic("each move leads to a state")
   if not audit.passes(state_table, modes) { panic("the table doesn't do what its rules say") }
   prove every mode in 0..modes.names.size {
-    every keys: Chars { audit.has_the_text(state_table, modes, mode, keys.chars) }
+    every keys: Chars { meaning.ends(modes, mode, keys.chars) }
   } by {
     meaning.every_typing_ends(modes, mode, keys.chars)
+  }
+
+  prove every mode in 0..modes.names.size {
+    every keys: Chars {
+      if lacks_erase(modes, keys.chars) { audit.has_the_text(state_table, modes, mode, keys.chars) }
+    }
+  } by {
     audit.text_follows(state_table, modes, mode, keys.chars)
   }
 
-  prove every keys: Chars {
-    audit.has_the_pending_keys(state_table, modes, start, keys.chars)
+  prove every mode in 0..modes.names.size {
+    every keys: Chars {
+      if lacks_erase(modes, keys.chars) {
+        audit.has_the_pending_keys(state_table, modes, mode, keys.chars)
+      }
+    }
   } by {
-    audit.pending_keys_follow(state_table, modes, start, keys.chars)
+    audit.pending_keys_follow(state_table, modes, mode, keys.chars)
+  }
+
+  prove every erase: Char {
+    every keys: Chars {
+      if modes.erase == erase { state_table.erases_and_goes_on(keys.chars, erase) }
+    }
+  } by {
+    audit.erasing_follows(state_table, keys.chars, erase)
   }
 
   prove every keys: Chars { state_table.commits_what_is_certain(keys.chars) } by {

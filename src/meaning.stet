@@ -59,6 +59,23 @@ pub spec fn next_mode(modes: Modes, mode: Int, keys: [Char]) -> Int {
   mode_after(modes, mode, rule)
 }
 
+// Rules only give a meaning to keys like these. `Table.erases_one_key` says what the erase key
+// does.
+pub spec fn lacks_erase(modes: Modes, keys: [Char]) -> Bool {
+  if modes.erase is some(erase) { not keys.has(erase) } else { true }
+}
+
+pub spec fn never_keeps_erase(modes: Modes) -> Bool {
+  every rules in modes.rules {
+    every _, rule in rules { lacks_erase(modes, rule.kept) }
+  }
+}
+
+// Whether these differ in nothing but their erase keys.
+pub spec fn have_same_rules(modes: Modes, others: Modes) -> Bool {
+  identical(modes.rules, others.rules) and identical(modes.numbers, others.numbers)
+}
+
 // A number of matches, which has no limit.
 pub spec data Steps { count: Int }
 

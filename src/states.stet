@@ -162,6 +162,36 @@ pub spec fn Table.commits_what_is_certain(self, keys: [Char]) -> Bool {
   }
 }
 
+// Whether pressing `erase` after these keys removes the last pending key and commits nothing, or is
+// committed itself if none is pending. Either way, the mode stays as it is.
+pub spec fn Table.erases_one_key(self, keys: [Char], erase: Char) -> Bool {
+  pending = @pending_after(start, keys)
+  pressed = keys + [erase]
+  @mode_after(start, pressed) == @mode_after(start, keys)
+    and if pending.is_empty() {
+      @pending_after(start, pressed).is_empty()
+        and @committed(start, pressed) == @committed(start, keys) + [erase]
+    } else {
+      @pending_after(start, pressed) == pending[..pending.size - 1]
+        and @committed(start, pressed) == @committed(start, keys)
+    }
+}
+
+// Whether `more` does the same after these keys as it would if only the pending ones had been
+// typed, in their mode.
+pub spec fn Table.goes_on_from_pending(self, keys: [Char], more: [Char]) -> Bool {
+  mode = @mode_after(start, keys)
+  retyped = @pending_after(start, keys) + more
+  @reached(start, keys + more) == @reached(mode, retyped)
+    and @committed(start, keys + more) == @committed(start, keys) + @committed(mode, retyped)
+}
+
+pub spec fn Table.erases_and_goes_on(self, keys: [Char], erase: Char) -> Bool {
+  @erases_one_key(keys, erase)
+    and not @pending_after(start, keys + [erase]).has(erase)
+    and every more: Chars { @goes_on_from_pending(keys + [erase], more.chars) }
+}
+
 pub proof fn committed_text_stays(state_table: Table, keys: [Char], more: [Char]) {
   claim state_table.committed(start, keys).is_prefix_of(state_table.committed(start, keys + more))
   claim state_table.committed(start, keys).is_prefix_of(state_table.text_of(start, keys + more))

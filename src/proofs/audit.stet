@@ -34,7 +34,9 @@ spec fn moves_settle(
   state: Int,
 ) -> Bool {
   0 <= state < state_table.states.size and every key, _ in state_table.states[state].moves {
-    is_among(partials, keys + [key]) or settles(state_table, modes, mode, keys + [key])
+    modes.erase == key
+      or is_among(partials, keys + [key])
+      or settles(state_table, modes, mode, keys + [key])
   }
 }
 
@@ -55,11 +57,45 @@ spec fn waits_well(
       or moves_settle(state_table, modes, mode, partials, keys, other))
 }
 
+spec fn erases_well(state_table: Table, state: Int, erase: Char) -> Bool {
+  before = state_table.states.get(state) else return false
+  left = before.pending[..max(before.pending.size - 1, 0)]
+  text = state_table.step_text(state, erase)
+  next = state_table.step_next(state, erase)
+  (if before.pending.is_empty() { text == [erase] } else { text.is_empty() })
+    and state_table.states[next].pending == left
+    and state_table.states[next].mode == before.mode
+    and not left.has(erase)
+    and state_table.reached(before.mode, left) == next
+    and state_table.committed(before.mode, left).is_empty()
+}
+
 proof fn one_more_key(state_table: Table, mode: Int, keys: [Char], key: Char) {
   spec state = state_table.reached(mode, keys)
   claim state_table.reached(mode, keys + [key]) == state_table.step_next(state, key)
   claim state_table.committed(mode, keys + [key])
     == state_table.committed(mode, keys) + state_table.step_text(state, key)
+}
+
+proof fn goes_on(state_table: Table, keys: [Char], more: [Char]) {
+  spec mode = state_table.mode_after(start, keys)
+  spec pending = state_table.pending_after(start, keys)
+
+  require state_table.reached(mode, pending) == state_table.reached(start, keys)
+  require state_table.committed(mode, pending).is_empty()
+
+  claim state_table.goes_on_from_pending(keys, more)
+
+  key = more.last() else {
+    prove keys + more == keys and pending + more == pending
+    return
+  }
+
+  earlier = more[..more.size - 1]
+  goes_on(state_table, keys, earlier)
+  one_more_key(state_table, start, keys + earlier, key)
+  one_more_key(state_table, mode, pending + earlier, key)
+  prove keys + earlier + [key] == keys + more and pending + earlier + [key] == pending + more
 }
 
 proof fn stays_settled(state_table: Table, modes: Modes, mode: Int, keys: [Char], key: Char) {
@@ -79,7 +115,7 @@ proof fn cut_short(
   keys: [Char],
   key: Char,
 ) {
-  require waits_well(state_table, modes, mode, partials, keys)
+  require waits_well(state_table, modes, mode, partials, keys), modes.erase != key
   require not has_rule(rules_in(modes, mode), keys + [key]), not is_among(partials, keys + [key])
   claim settles(state_table, modes, mode, keys + [key])
 
@@ -110,7 +146,7 @@ proof fn audit_suffices(
 ) {
   spec rules = rules_in(modes, mode)
 
-  require covers(partials, rules)
+  require covers(partials, rules), lacks_erase(modes, keys)
   require every matched, _ in rules {
     is_among(partials, matched) or settles(state_table, modes, mode, matched)
   }
@@ -132,14 +168,14 @@ proof fn audit_suffices(
 }
 
 proof fn right_for(state_table: Table, modes: Modes, mode: Int, keys: Chars) {
-  require always_obeys(state_table, modes), is_mode(modes, mode)
+  require always_obeys(state_table, modes), is_mode(modes, mode), lacks_erase(modes, keys.chars)
   claim obeys(state_table, modes, mode, keys.chars)
   claim shows_pending(state_table, modes, mode, keys.chars)
 }
 
 proof fn text_by_steps(state_table: Table, modes: Modes, mode: Int, keys: [Char], steps: Int) {
   require always_obeys(state_table, modes), is_mode(modes, mode)
-  require meaning.ends_within(modes, mode, keys, steps)
+  require meaning.ends_within(modes, mode, keys, steps), lacks_erase(modes, keys)
   claim meaning.text_within(modes, mode, keys, steps) == state_table.text_of(mode, keys)
   claim meaning.mode_within(modes, mode, keys, steps) == state_table.last_mode(mode, keys)
   decreases steps
@@ -147,6 +183,7 @@ proof fn text_by_steps(state_table: Table, modes: Modes, mode: Int, keys: [Char]
   right_for(state_table, modes, mode, Chars { chars: keys })
   if keys.size > 0 {
     left = left_over(rules_in(modes, mode), keys)
+    meaning.rest_lacks_erase(modes, mode, keys)
     text_by_steps(state_table, modes, next_mode(modes, mode, keys), left, steps - 1)
   }
 }
@@ -161,7 +198,7 @@ proof fn pending_by_steps(state_table: Table, modes: Modes, mode: Int, keys: [Ch
   spec pending_mode = state_table.mode_after(mode, keys)
 
   require always_obeys(state_table, modes), is_mode(modes, mode)
-  require meaning.ends_within(modes, mode, keys, steps)
+  require meaning.ends_within(modes, mode, keys, steps), lacks_erase(modes, keys)
 
   claim meaning.waiting_within(modes, mode, keys, steps) == pending
   claim meaning.waiting_mode_within(modes, mode, keys, steps) == pending_mode
@@ -169,8 +206,10 @@ proof fn pending_by_steps(state_table: Table, modes: Modes, mode: Int, keys: [Ch
 
   decreases steps
 
+  right_for(state_table, modes, mode, Chars { chars: keys })
   if is_decided(rules_in(modes, mode), keys) {
     left = left_over(rules_in(modes, mode), keys)
+    meaning.rest_lacks_erase(modes, mode, keys)
     pending_by_steps(state_table, modes, next_mode(modes, mode, keys), left, steps - 1)
   }
 }
