@@ -572,6 +572,18 @@ test "the erase key is saved as an ordinary move, so other programs need no chan
   })
 }
 
+test "with no erase line, a table with modes is as it always was, byte for byte" with scenarios {
+  with_tool(() => {
+    write_file("mine", "mode kana\n; -> XY switch plain\n;; -> XZ\nmode plain\n")
+    expect run_command("compile mine").stdout
+      == `{"modes":["kana","plain"],"states":[`
+        + `{"pending":"","fallback":"","moves":{";":{"text":"X","next":2}},"mode":0},`
+        + `{"pending":"","fallback":"","moves":{},"mode":1},`
+        + `{"pending":";","fallback":"Y","moves":{";":{"text":"Z","next":0}},"mode":0,"retry":1}]}`
+        + "\n"
+  })
+}
+
 // What `replay` should print, if all the keys and text are letters. `mode` is the starting one, or
 // is empty if there are no modes.
 fn model_replay(model_rules: [ModelRule], typing: Str, mode: Str = "") -> Text {
