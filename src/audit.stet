@@ -129,7 +129,7 @@ pub proof fn other_typing_is_unchanged(
   }
 }
 
-// These keys, and those that follow the press, may include the erase key too.
+// A press does the right thing after any keys, even those that include earlier presses.
 pub proof fn erasing_follows(state_table: Table, keys: [Char], erase: Char) {
   require always_erases(state_table, erase)
   claim state_table.erases_and_goes_on(keys, erase)

@@ -186,6 +186,7 @@ pub spec fn Table.goes_on_from_pending(self, keys: [Char], more: [Char]) -> Bool
     and @committed(start, keys + more) == @committed(start, keys) + @committed(mode, retyped)
 }
 
+// All that a press does. It leaves no erase key pending, so the rules apply to what it leaves.
 pub spec fn Table.erases_and_goes_on(self, keys: [Char], erase: Char) -> Bool {
   @erases_one_key(keys, erase)
     and not @pending_after(start, keys + [erase]).has(erase)
