@@ -134,8 +134,6 @@ pub proof fn erasing_follows(state_table: Table, keys: [Char], erase: Char) {
   require always_erases(state_table, erase)
   claim state_table.erases_and_goes_on(keys, erase)
 
-  one_more_key(state_table, start, keys, erase)
-  prove erases_well(state_table, state_table.reached(start, keys), erase)
   prove every more: Chars { state_table.goes_on_from_pending(keys + [erase], more.chars) } by {
     goes_on(state_table, keys + [erase], more.chars)
   }

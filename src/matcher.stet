@@ -140,8 +140,10 @@ pub fn Matcher.run(self, first_mode: Size, keys: [Char]) -> Run {
       unread.truncate(unread.size - 1)
     }
 
-    // So each time around makes just the match that the rules mean, and follows its switch.
+    // So each time around makes just the match that the rules mean.
     prove unread.reversed() == left_over(rules_in(@modes, input_mode), input)
+
+    // And it follows that match's switch.
     prove mode == next_mode(@modes, input_mode, input)
   }
 }

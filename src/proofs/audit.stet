@@ -183,7 +183,6 @@ proof fn text_by_steps(state_table: Table, modes: Modes, mode: Int, keys: [Char]
   right_for(state_table, modes, mode, Chars { chars: keys })
   if keys.size > 0 {
     left = left_over(rules_in(modes, mode), keys)
-    meaning.rest_lacks_erase(modes, mode, keys)
     text_by_steps(state_table, modes, next_mode(modes, mode, keys), left, steps - 1)
   }
 }
@@ -209,7 +208,6 @@ proof fn pending_by_steps(state_table: Table, modes: Modes, mode: Int, keys: [Ch
   right_for(state_table, modes, mode, Chars { chars: keys })
   if is_decided(rules_in(modes, mode), keys) {
     left = left_over(rules_in(modes, mode), keys)
-    meaning.rest_lacks_erase(modes, mode, keys)
     pending_by_steps(state_table, modes, next_mode(modes, mode, keys), left, steps - 1)
   }
 }

@@ -12,11 +12,6 @@ pub proof fn same_match(modes: Modes, mode: Int, keys: [Char], key: Char) {
   claim next_mode(modes, mode, keys + [key]) == next_mode(modes, mode, keys)
 }
 
-pub proof fn rest_lacks_erase(modes: Modes, mode: Int, keys: [Char]) {
-  require never_keeps_erase(modes), lacks_erase(modes, keys)
-  claim lacks_erase(modes, left_over(rules_in(modes, mode), keys))
-}
-
 pub proof fn stays_decided(modes: Modes, mode: Int, keys: [Char], more: [Char]) {
   spec rules = rules_in(modes, mode)
 
@@ -227,7 +222,6 @@ pub proof fn same_within(modes: Modes, others: Modes, mode: Int, keys: [Char], s
   decreases steps
 
   if keys.is_empty() or steps <= 0 { return }
-  prove next_mode(modes, mode, keys) == next_mode(others, mode, keys)
   left = left_over(rules_in(modes, mode), keys)
   same_within(modes, others, next_mode(modes, mode, keys), left, steps - 1)
 }
