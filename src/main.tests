@@ -162,6 +162,18 @@ test "a misspelled heading can't silently lose my rules" with scenarios {
   })
 }
 
+test "a misspelled heading is reported even if it's the first" with scenarios {
+  with_tool(() => {
+    write_file("kana.rules", ";k -> \"\" switch kana\nmode kanna\nka -> か\n")
+    write_file("mine.rules", "mode kana\nka -> カ\n")
+    expect run_command("compile kana.rules mine.rules") == CommandResult {
+      exit_code: 1,
+      stderr: "keytable: kana.rules:2: no rule switches to the mode kanna, and no `start` names it"
+        + " (check its spelling, or add `start kanna`)\n",
+    }
+  })
+}
+
 test "a wrong erase line is reported, and so is a rule that has the erase key" with scenarios {
   (kana, mine, message) = each(
     (
