@@ -44,6 +44,13 @@ pub fn combine(layers: [Layer]) -> Layered {
   claim result.modes.erase == erase_key(layers)?.key
   claim are_the_mistakes(result.mistakes, layers)
 
+  // Rules are never split off into a mode that only a heading names.
+  claim if result.mistakes.is_empty() and result.modes.names.size > 1 {
+    every name in result.modes.names {
+      is_switched_to(layers, name) or is_winning_start(layers, name)
+    }
+  }
+
   // The other modes are sorted, so that the order of the headings makes no difference.
   var names: List<Text> = [starting_mode(layers)]
   var numbers = Map<Text, Size>()
@@ -159,6 +166,18 @@ fn headed_modes(layers: [Layer]) -> Set<Text> {
 spec fn has_heading(layers: [Layer], name: Text) -> Bool {
   any layer in layers {
     any heading in layer.headings { heading.name == name }
+  }
+}
+
+spec fn is_switched_to(layers: [Layer], name: Text) -> Bool {
+  any layer in layers {
+    any switch in layer.switches { switch.name == name }
+  }
+}
+
+spec fn is_winning_start(layers: [Layer], name: Text) -> Bool {
+  any at, layer in layers {
+    layer.start?.name == name and layers[at + 1..].all(later => later.start is none)
   }
 }
 

@@ -68,6 +68,16 @@ test "any rule's switch is a way into a mode" {
   expect mistakes(source).is_empty()
 }
 
+test "among several modes, a misspelled heading is reported wherever it is" {
+  var names: List<Text> = ["x", each("x", "y"), each("x", "y")]
+  misspelled = each(0..3)
+  names[misspelled] = "typo"
+  switches = each("", "a -> 1 switch x", "a -> 1 switch x; b -> 2 switch y")
+  chosen = each("", "start x", "start typo | start x")
+  headings = names.map(name => "mode {name}").join("|")
+  expect bad_lines("{headings} | {switches} | {chosen}").words().has("{misspelled + 1}:1")
+}
+
 test "mistakes in names come in order with the others, one to a line" {
   source = "mode x; mode y; a; a -> 1 switch z; start z; start z | b; mode \"w\"; b -> 1 switch z"
   expect mistakes(source + " | start x").map(mistake => copy mistake.cut(' ').0)
