@@ -23,18 +23,20 @@
    match.
 8. A compile never destroys a file that holds anything but a table.
 9. A compile that's refused changes no file.
-10. Rule files with no `# ->` line, and no unprintable character in unquoted keys or kept keys, give
-    the same table as they did before those became mistakes, byte for byte.
+10. Rule files that an earlier version compiled, and that still compile, give the same table as they
+    did, byte for byte.
 11. My keys are only matched by the rules of the mode that I'm in, and only a switching rule that wins
     changes the mode. Its kept keys and all later keys are then matched in the new mode.
-12. Rule files without modes give the same table as before there were modes, byte for byte, and old
-    tables show and replay as before.
-13. A `switch` or `start` that names no heading is a mistake. So is a mode that isn't the starting one
-    and that no rule switches to, so a misspelled heading can't silently lose my rules.
+12. Rule files without modes, if they compile, give the same table as before there were modes, byte
+    for byte, and old tables show and replay as before.
+13. A `switch` or `start` that names no heading is a mistake. With several modes, one that no `switch`
+    or winning `start` names never compiles, even the first. So a misspelled heading can't silently
+    lose my rules, unless it's misspelled as another mode's name.
 14. One press of the erase key erases exactly one pending key, the last, commits nothing and never
     changes the mode. Typing goes on from the others. With none pending, it's committed as it is.
 15. Typing that doesn't use the erase key ends with the same text as it would without the `erase` line.
-16. Rule files with no `erase` line give the same table as before there was one, byte for byte.
+16. Rule files with no `erase` line, if they compile, give the same table as before there was one,
+    byte for byte.
 17. The last file with an `erase` line names the erase key for every mode. A rule that has that key
     among its keys or kept keys is a mistake, even if the rule is replaced.
 
@@ -53,6 +55,8 @@
 - An `erase` line that has a mistake names no key, so rules are checked against the last good one. A
   file's second `erase` is a mistake even if its first is too, or if a later file overrides it.
 - A mode counts as reachable even if only its own rules switch to it.
+- A single mode's heading isn't a mistake even if the `start` names another mode. Only that `start` is.
+  A heading whose name isn't valid doesn't count as a second mode.
 - A `start` that a later file overrides has to name a heading too, and doesn't make that mode
   reachable. A file's second `start` is a mistake even if its first is too.
 - The rules below a heading that has a mistake are checked as if they were in a mode of their own.

@@ -156,7 +156,9 @@ test "a misspelled heading can't silently lose my rules" with scenarios {
     write_file("mine.rules", "! -> ！\nmode kanna\nka -> カ\n")
     expect run_command("compile kana.rules mine.rules") == CommandResult {
       exit_code: 1,
-      stderr: "keytable: mine.rules:2: no rule switches to the mode kanna, and typing doesn't start"
+      stderr: "keytable: kana.rules:1: no rule switches to the mode kana, and no `start` names it"
+        + " (check its spelling, or add `start kana`)\n"
+        + "keytable: mine.rules:2: no rule switches to the mode kanna, and typing doesn't start"
         + " in it\n",
     }
   })
@@ -586,7 +588,7 @@ test "the erase key is saved as an ordinary move, so other programs need no chan
 
 test "with no erase line, a table with modes is as it always was, byte for byte" with scenarios {
   with_tool(() => {
-    write_file("mine", "mode kana\n; -> XY switch plain\n;; -> XZ\nmode plain\n")
+    write_file("mine", "start kana\nmode kana\n; -> XY switch plain\n;; -> XZ\nmode plain\n")
     expect run_command("compile mine").stdout
       == `{"modes":["kana","plain"],"states":[`
         + `{"pending":"","fallback":"","moves":{";":{"text":"X","next":2}},"mode":0},`

@@ -56,11 +56,14 @@ pub fn combine(layers: [Layer]) -> Layered {
   var numbers = Map<Text, Size>()
   numbers[names[start]] = start
   for name in headed_modes(layers).keys().sorted() {
+    invariant every number in 1..names.size { has_heading(layers, names[number]) }
+
     if numbers.has(name) { continue }
     numbers[name] = names.size
     names.push(name)
   }
 
+  proof if names.size > 1 { several_modes_are_named(layers, names) }
   layered = names.map(name => rules_for(layers, name))
   Layered {
     modes: Modes { names, rules: layered, numbers, erase: erase_key(layers)?.key },
@@ -124,15 +127,27 @@ fn starting_mode(layers: [Layer]) -> Text {
     result == unnamed
   }
 
-  for layer in reverse layers {
-    if layer.start is some(chosen) { return chosen.name }
+  claim if layers.any(layer => layer.headings.size > 0) {
+    has_heading(layers, result) or is_winning_start(layers, result)
   }
 
+  if winning_start(layers) is some(name) { return name }
   for layer in layers {
     if layer.headings.first() is some(heading) { return heading.name }
   }
 
   unnamed
+}
+
+fn winning_start(layers: [Layer]) -> Text? {
+  claim every name: Text { (result == name) == is_winning_start(layers, name) }
+  claim (result is none) == layers.all(layer => layer.start is none)
+
+  for layer in reverse layers {
+    if layer.start is some(chosen) { return chosen.name }
+  }
+
+  none
 }
 
 fn erase_key(layers: [Layer]) -> EraseKey? {
@@ -181,30 +196,41 @@ spec fn is_winning_start(layers: [Layer], name: Text) -> Bool {
   }
 }
 
-// Whether each `switch` and `start` in this file names a heading, and each of its modes starts or
-// is switched to.
+spec fn is_only_mode(layers: [Layer], name: Text) -> Bool {
+  every other: Text { has_heading(layers, other) == (other == name) }
+}
+
+// Whether each `switch` and `start` in this file names a heading, and each of its modes is
+// plainly meant.
 spec fn are_names_right(layer: Layer, layers: [Layer]) -> Bool {
   (every switch in layer.switches { has_heading(layers, switch.name) })
     and (if layer.start is some(chosen) { has_heading(layers, chosen.name) })
-    and every heading in layer.headings { is_entered(layers, heading.name) }
+    and every heading in layer.headings { is_meant(layers, heading.name) }
 }
 
-spec fn is_entered(layers: [Layer], name: Text) -> Bool {
-  name == starting_mode(layers) or any layer in layers {
-    any switch in layer.switches { switch.name == name }
-  }
+// Coming first isn't enough, since the first heading may be the one that's misspelled.
+spec fn is_meant(layers: [Layer], name: Text) -> Bool {
+  is_switched_to(layers, name) or is_winning_start(layers, name) or is_only_mode(layers, name)
 }
 
-fn entered_modes(layers: [Layer]) -> Set<Text> {
-  claim every name: Text { result.has(name) == is_entered(layers, name) }
+fn meant_modes(layers: [Layer]) -> Set<Text> {
+  claim every name: Text { result.has(name) == is_meant(layers, name) }
 
-  var entered = Set<Text>()
-  entered.add(starting_mode(layers))
+  var meant = Set<Text>()
+  if only_mode(layers) is some(name) { meant.add(name) }
+  if winning_start(layers) is some(name) { meant.add(name) }
   for layer in layers {
-    for switch in layer.switches { entered.add(switch.name) }
+    for switch in layer.switches { meant.add(switch.name) }
   }
 
-  entered
+  meant
+}
+
+fn only_mode(layers: [Layer]) -> Text? {
+  claim every name: Text { (result == name) == is_only_mode(layers, name) }
+
+  [only] = headed_modes(layers).keys() else return none
+  only
 }
 
 spec fn are_without(written: Rules, key: Char) -> Bool {
@@ -221,6 +247,17 @@ spec fn is_without(layer: Layer, key: Char) -> Bool {
 spec fn fits_in(layer: Layer, layers: [Layer]) -> Bool {
   are_names_right(layer, layers)
     and if erase_key(layers) is some(erase) { is_without(layer, erase.key) }
+}
+
+proof fn several_modes_are_named(layers: [Layer], names: [Text]) {
+  require names.size > 1 and names[0] != names[1]
+  require every number in 1..names.size { has_heading(layers, names[number]) }
+  require has_heading(layers, names[0]) or is_winning_start(layers, names[0])
+  claim if layers.all(layer => fits_in(layer, layers)) {
+    every name in names {
+      is_switched_to(layers, name) or is_winning_start(layers, name)
+    }
+  }
 }
 
 // No file's own mistake is lost, and there are more just if some file doesn't fit in with the rest.
@@ -243,8 +280,9 @@ fn all_mistakes(layers: [Layer]) -> List<Mistake> {
   claim are_the_mistakes(result, layers)
 
   headed = headed_modes(layers)
+  starting = starting_mode(layers)
   erase = erase_key(layers)
-  var accounted_for = entered_modes(layers), mistakes = List<Mistake>()
+  var accounted_for = meant_modes(layers), mistakes = List<Mistake>()
   for at, layer in layers {
     invariant every done in layers[..at] {
       every mistake in done.mistakes { mistakes.has(mistake) }
@@ -252,12 +290,13 @@ fn all_mistakes(layers: [Layer]) -> List<Mistake> {
 
     invariant if layers[..at].all(done => fits_in(done, layers)) {
       mistakes == layers[..at].flat_map(done => done.mistakes)
-        and every name: Text { accounted_for.has(name) == is_entered(layers, name) }
+        and every name: Text { accounted_for.has(name) == is_meant(layers, name) }
     } else {
       mistakes.size > layers[..at].flat_map(done => done.mistakes).size
     }
 
-    misnamed = lacking_headings(layer, headed) + never_entered(layer.headings, edit accounted_for)
+    misnamed =
+      lacking_headings(layer, headed) + never_named(layer.headings, starting, edit accounted_for)
     mistakes.extend(merged(layer.mistakes, one_to_a_line(misnamed, erase_clashes(layer, erase))))
   }
 
@@ -277,8 +316,8 @@ fn lacking_headings(layer: Layer, headed: Set<Text>) -> List<Mistake> {
   })
 }
 
-// A mode is accounted for if there's a way into it, or it has been reported at an earlier heading.
-fn never_entered(headings: [Mention], edit accounted_for: Set<Text>) -> List<Mistake> {
+// A mode is accounted for if it's plainly meant, or it has been reported at an earlier heading.
+fn never_named(headings: [Mention], starting: Str, edit accounted_for: Set<Text>) -> List<Mistake> {
   claim result.is_empty() == headings.all(heading => (old accounted_for).has(heading.name))
   claim if result.is_empty() { identical(accounted_for, old accounted_for) }
 
@@ -286,7 +325,13 @@ fn never_entered(headings: [Mention], edit accounted_for: Set<Text>) -> List<Mis
   for heading in headings {
     if accounted_for.has(heading.name) { continue }
     accounted_for.add(heading.name)
-    message = "no rule switches to the mode {heading.name}, and typing doesn't start in it"
+    reason = if heading.name == starting {
+      "no `start` names it (check its spelling, or add `start {starting}`)"
+    } else {
+      "typing doesn't start in it"
+    }
+
+    message = "no rule switches to the mode {heading.name}, and {reason}"
     mistakes.push(Mistake { place: heading.place, message })
   }
 

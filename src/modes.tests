@@ -53,7 +53,7 @@ test "a switch has to name a heading, even if its rule is replaced" {
 
 test "a mode that can't be entered is reported once, at its first heading" {
   message = "no rule switches to the mode y, and typing doesn't start in it"
-  expect mistakes("mode x | a -> 1; mode y; mode y | mode y") == ["2:2 {message}"]
+  expect mistakes("mode x | a -> 1 switch x; mode y; mode y | mode y") == ["2:2 {message}"]
   expect mistakes("mode y | mode x; start x") == ["1:1 {message}"]
   expect mistakes("mode x; mode y; start y | start x") == ["1:2 {message}"]
 }
@@ -65,7 +65,22 @@ test "any rule's switch is a way into a mode" {
     "a -> 1 switch y; mode x; a -> 2; mode y; a -> 3",
     "mode x; mode y; a -> 1 switch y",
   )
-  expect mistakes(source).is_empty()
+  expect mistakes(source + " | start x").is_empty()
+}
+
+test "the first of several modes needs a switch or the winning start" {
+  expect mistakes("a -> 1 switch y; mode x; mode y; mode x") == [
+    "1:2 no rule switches to the mode x, and no `start` names it"
+      + " (check its spelling, or add `start x`)",
+  ]
+
+  naming = each("start x", "b -> 2 switch x")
+  expect mistakes("a -> 1 switch y; mode x; mode y | {naming}").is_empty()
+}
+
+test "a single mode needs neither, however many headings it has" {
+  expect mistakes("mode x; mode x | mode x").is_empty()
+  expect mistakes("mode x; start y") == ["1:2 no file has the heading `mode y`"]
 }
 
 test "among several modes, a misspelled heading is reported wherever it is" {
@@ -111,9 +126,9 @@ test bad_lines {
   "erase <; erase >; < -> 1; > -> 2 | erase >>"             => "1:2 1:3 2:1"
 
   // They come in order with the others, one to a line, even below a bad heading.
-  "erase <; mode x; < -> 1; a; mode y; < -> 2 switch z; mode x; a< -> 3; < -> 4" => "1:3 1:4 1:5 1:6 1:8 1:9"
+  "erase <; mode x; < -> 1; a; mode y; < -> 2 switch z; mode x; a< -> 3; < -> 4" => "1:2 1:3 1:4 1:5 1:6 1:8 1:9"
   "erase <; mode; < -> 1; mode; < -> 2"                     => "1:2 1:3 1:4 1:5"
 
   // The rule still counts, as a way into a mode and as the first for its keys.
-  "erase <; mode x; a -> 1 keep < switch y; a -> 2; mode y" => "1:3 1:4"
+  "erase <; mode x; a -> 1 keep < switch y; a -> 2; mode y" => "1:2 1:3 1:4"
 }

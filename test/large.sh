@@ -65,7 +65,7 @@ done > small
 
 # A key that's handed through 1,000 modes, and then round them forever.
 seq 1 999 | awk '{ print "mode m" $1; print "k -> x keep k switch m" $1 + 1 }' > chain
-echo "mode m1000" >> chain
+printf 'mode m1000\nstart m1\n' >> chain
 "$PROGRAM" compile chain -o table.json
 [ "$("$PROGRAM" replay table.json --final kk)" = "$(printf 'x%.0s' $(seq 999))kk" ]
 echo "k -> x keep k switch m1" >> chain
