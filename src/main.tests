@@ -95,6 +95,19 @@ test "an invisible character that's pasted into keys or kept keys is reported" w
   })
 }
 
+test "keys or kept keys with a separate accent are reported" with scenarios {
+  message = "unquoted keys aren't in Unicode's composed form, NFC (compose the word, or quote it)"
+  with_tool(() => {
+    write_file("vi.rules", "ee -> \"\" keep ê\nês -> ế\n")
+    write_file("mine.rules", "dd -> đ\ne\u{302}s -> X\n")
+    write_file("kept.rules", "ga -> \"\" keep か\u{3099}\n")
+    expect run_command("compile vi.rules mine.rules")
+      == CommandResult { exit_code: 1, stderr: "keytable: mine.rules:2: {message}\n" }
+    expect run_command("compile kept.rules")
+      == CommandResult { exit_code: 1, stderr: "keytable: kept.rules:1: {message}\n" }
+  })
+}
+
 test "comments, quoted keys and a rule's text may still hold # and the invisible" with scenarios {
   source = """
     # ka -> か
