@@ -1,4 +1,5 @@
 import json
+import unicode
 
 fn listed(rules: Rules) -> List<Text> {
   rules.map((keys, rule) => "{rule.place} {spell(keys, rule)}")
@@ -287,5 +288,40 @@ test "a rule is read as written, unless its bare keys have a character that `sho
   } else {
     rule = Rule { text: text.meant(), kept: kept.meant(), place: Place { file: "f", line: 1 } }
     expect layer.mistakes.is_empty() and layer.rules.get(keys.meant()) == rule
+  }
+}
+
+table KeysUse | before: Str    | after: Str {
+  matched     | ""             | " -> x"
+  kept        | "a -> x keep " | ""
+  erase       | "erase "       | ""
+}
+
+// The keys that a word is read as, or none if it's a mistake.
+fn KeysUse.read_keys(self, word: Str) -> Text? {
+  layer = parse("f", "{@before}{word}{@after}")
+  if not layer.mistakes.is_empty() { return none }
+  match self {
+    :matched => Text.from_chars(layer.rules.keys()[0])
+    :kept => Text.from_chars(layer.rules.values()[0].kept)
+    :erase => layer.erase.map(erase => "{erase.key}")
+  }
+}
+
+// Letters, accents that join them or change places, Hangul's parts, and characters that Unicode
+// replaces with one other or with two.
+const respelled_chars =
+  "eqêか\u{302}\u{323}\u{3099}\u{1100}\u{1161}\u{11a8}\u{ac00}\u{212b}\u{f900}\u{958}"
+
+test "of the spellings that look the same, only the composed one is read without quotes" {
+  use = each(KeysUse.all)
+  pieces = respelled_chars.char_list().map(c => "{c}")
+  for first in pieces {
+    for rest in pieces + ["", "\u{302}\u{323}", "\u{323}\u{302}", "\u{1161}\u{11a8}"] {
+      word = first + rest
+      meant: Text? = if use is :erase and word.char_count() > 1 { none } else { word }
+      expect use.read_keys("\"{word}\"") == meant
+      expect use.read_keys(word) == if word == unicode.nfc(word) { meant } else { none }
+    }
   }
 }
