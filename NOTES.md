@@ -39,10 +39,11 @@
     byte for byte.
 17. The last file with an `erase` line names the erase key for every mode. A rule that has that key
     among its keys or kept keys is a mistake, even if the rule is replaced.
+18. Unquoted keys, kept keys or an erase key that aren't in Unicode's composed form (NFC) are a mistake.
+    Nothing is ever normalized.
 
 ## Other rules that a user would notice
-- A key is one Unicode code point, and so is a character that's committed. Case matters, and nothing
-  is normalized, so `â` and `a` with a combining circumflex are different keys.
+- A key is one Unicode code point, and so is a character that's committed. Case matters.
 - Erasing doesn't undo a match that's over. After `tt -> っ keep t`, it removes the t and leaves the っ.
 - A rule's text is never matched again. Only its kept keys are.
 - A rule may keep several keys, and keys that it didn't match. It may switch to its own mode.
@@ -79,7 +80,8 @@
 - Each sample starts afresh, in the starting mode. In standard input, LF or CR LF ends a sample, and
   isn't a key.
 - `show` and `replay` write keys and text as a rule file would, so spaces and control characters can
-  be seen. `replay --final` prints the text as it is.
+  be seen. By rule 12, they don't quote keys just for not being composed, though the rules that are
+  listed for a loop do. `replay --final` prints the text as it is.
 - `show` lines up cells of up to 40 columns. A wider one is listed in full, and only moves the rest
   of its own row.
 - Each mode gets its own states for the rules that are for every mode, so a dictionary belongs under

@@ -44,6 +44,7 @@ type LineError =
   | not_a_rule
   | no_keys
   | unprintable_key(Char)
+  | uncomposed_keys
   | repeated(Place)
   | not_one_name(keyword: Text)
   | bad_name
@@ -61,6 +62,8 @@ fn LineError.message(self) -> Text {
     :no_keys => "a rule needs at least one key to match"
     :unprintable_key(key) =>
       "unprintable {code_point(key)} in keys that aren't quoted (remove it, or quote the word)"
+    :uncomposed_keys =>
+      "unquoted keys aren't in Unicode's composed form, NFC (compose the word, or quote it)"
     :repeated(first) => "these keys already have a rule, on line {first.line}"
     :not_one_name(keyword) => "expected `{keyword} NAME`, and then the end of the line"
     :bad_name => "a mode's name can't be quoted, or be ->"
@@ -168,9 +171,18 @@ fn only_name(keyword: Str, rest: [words.Word]) -> Text {
 // Reads the words that follow `erase`.
 fn only_key(rest: [words.Word]) -> Char {
   [word] = rest else fail LineError.not_one_key
-  if word.first_unprintable() is some(c) { fail LineError.unprintable_key(c) }
+  check_keys(rest)
   [key] = word.chars else fail LineError.not_one_key
   key
+}
+
+// Refuses keys that aren't what they seem to be, unless they're quoted.
+fn check_keys(key_words: [words.Word]) {
+  for word in key_words {
+    if word.first_unprintable() is some(key) { fail LineError.unprintable_key(key) }
+  }
+
+  if key_words.any(word => word.is_uncomposed()) { fail LineError.uncomposed_keys }
 }
 
 fn Reader.add_rule(edit self, line_words: [words.Word], place: Place) {
@@ -187,8 +199,7 @@ fn Reader.add_rule(edit self, line_words: [words.Word], place: Place) {
   }
 
   // The text isn't checked, since emoji are joined by U+200D.
-  unprintable = matched.first_unprintable() else kept.first_unprintable()
-  if unprintable is some(key) { fail LineError.unprintable_key(key) }
+  check_keys([matched, kept])
 
   keys = Keys.of(copy matched.chars) else fail LineError.no_keys
   rule = Rule { text: text.chars, kept: kept.chars, switch, place }
@@ -218,8 +229,8 @@ pub fn overlay(take shared_rules: Rules, personal_rules: Rules) -> Rules {
 
 // Writes a rule as a line of a rule file.
 pub fn spell(keys: [Char], rule: Rule) -> Text {
-  var line = "{words.spell(keys)} -> {words.spell(rule.text)}"
-  if not rule.kept.is_empty() { line.add(" keep {words.spell(rule.kept)}") }
+  var line = "{words.spell_keys(keys)} -> {words.spell(rule.text)}"
+  if not rule.kept.is_empty() { line.add(" keep {words.spell_keys(rule.kept)}") }
   if rule.switch is some(name) { line.add(" switch {name}") }
   line
 }

@@ -107,7 +107,7 @@ test "an erase line names one key, which is written as a rule's keys are" {
 }
 
 test "an erase line that doesn't name exactly one key is a mistake" {
-  rest = each("", `""`, "#", "bs", `\b`, "< >", "a\u{302}", `"->" x`)
+  rest = each("", `""`, "#", "bs", `\b`, "< >", `"a\u0302"`, "q\u{302}", `"->" x`)
   expect mistakes("erase {rest}")
     == ["f:1 expected `erase KEY`, with exactly one key (for Backspace, write \"\\b\")"]
   expect parse("f", "erase {rest}").erase is none
@@ -116,6 +116,21 @@ test "an erase line that doesn't name exactly one key is a mistake" {
 test "an unprintable erase key has to be quoted" {
   expect mistakes("erase \u{8}")
     == ["f:1 unprintable U+0008 in keys that aren't quoted (remove it, or quote the word)"]
+}
+
+test "an erase key that isn't composed is reported as that, even if it makes two keys" {
+  key = each("a\u{302}", "\u{212b}")
+  expect mistakes("erase {key}")
+    == ["f:1 unquoted keys aren't in Unicode's composed form, NFC (compose the word, or quote it)"]
+  expect parse("f", "erase {key}").erase is none
+}
+
+test "quoted keys, text and names needn't be composed, and are written back as they were" {
+  word = "e\u{302}"
+  rule = "\"{word}\" -> {word} keep \"{word}\" switch {word}"
+  layer = parse("f", "{rule} # {word}\nmode {word}\nstart {word}")
+  expect layer.mistakes.is_empty() and listed(layer.rules) == ["f:1 {rule}"]
+  expect layer.headings[0].name == word and layer.start?.name == word
 }
 
 test "a file has at most one erase, even if its first is a mistake" {
@@ -273,7 +288,7 @@ fn PastedWord.written(self) -> Text {
   if @is_quoted { json.quote(text) } else { text }
 }
 
-test "a rule is read as written, unless its bare keys have a character that `show` would escape" (
+test "a rule is read as written, unless its bare keys are unprintable or aren't composed" (
   keys: PastedWord,
   text: PastedWord,
   kept: PastedWord,
@@ -281,10 +296,14 @@ test "a rule is read as written, unless its bare keys have a character that `sho
 ) {
   layer =
     parse("f", "{keys.written()} -> {text.written()} keep {kept.written()} #{comment.written()}")
-  bare_keys = [keys, kept].filter(word => not word.is_quoted).flat_map(word => word.meant())
+  bare_words = [keys, kept].filter(word => not word.is_quoted)
+  bare_keys = bare_words.flat_map(word => word.meant())
   if bare_keys.first_where(c => words.spell([c]).contains(`\u`)) is some(hidden) {
     expect layer.rules.is_empty() and layer.mistakes.size == 1
     expect layer.mistakes[0].message.contains(" U+{Int(hidden).hex(4).upper_ascii()} ")
+  } else if bare_words.any(word => word.written() != unicode.nfc(word.written())) {
+    expect layer.rules.is_empty() and layer.mistakes.size == 1
+    expect layer.mistakes[0].message.ends_with("(compose the word, or quote it)")
   } else {
     rule = Rule { text: text.meant(), kept: kept.meant(), place: Place { file: "f", line: 1 } }
     expect layer.mistakes.is_empty() and layer.rules.get(keys.meant()) == rule

@@ -66,6 +66,14 @@ pub fn Word.first_unprintable(self) -> Char? {
   if @is_quoted { none } else { @chars.first_where(needs_escape) }
 }
 
+// Whether it's unquoted, and not in Unicode's composed form. Quotes say that its spelling is meant.
+pub fn Word.is_uncomposed(self) -> Bool { not @is_quoted and not is_composed(@chars) }
+
+fn is_composed(chars: [Char]) -> Bool {
+  text = Text.from_chars(chars)
+  unicode.nfc(text) == text
+}
+
 // Whether a mode can have this name. One that can is always safe to show.
 pub fn is_name(chars: [Char]) -> Bool { can_be_bare(chars) and chars != ['-', '>'] }
 
@@ -77,8 +85,15 @@ fn can_be_bare(chars: [Char]) -> Bool {
 
 // Writes the characters as one word that `split` reads back, and that's safe to show on a terminal.
 pub fn spell(chars: [Char]) -> Text {
-  if can_be_bare(chars) { return Text.from_chars(chars) }
+  if can_be_bare(chars) { Text.from_chars(chars) } else { quote(chars) }
+}
 
+// The same for keys in a rule file, which also need quotes if they aren't composed.
+pub fn spell_keys(keys: [Char]) -> Text {
+  if is_composed(keys) { spell(keys) } else { quote(keys) }
+}
+
+fn quote(chars: [Char]) -> Text {
   var quoted = "\""
   for c in chars {
     match c {
