@@ -48,6 +48,24 @@ claim before io.save_or_print(out, _) {
 
 claim never uses files except [files.read, io.save_or_print]
 
+// Samples are never read from the file that the results go to.
+claim before io.each_stdin_line(_, _) {
+  any io.stat(from) returned input {
+    any io.stat(to) returned output {
+      from == stdin_path() and to == stdout_path() and not are_one_file(input, output)
+    }
+  }
+}
+
+claim never uses Stdin except [io.each_stdin_line, read_bytes]
+
+fn stdin_path() -> Path { "/dev/stdin" }
+fn stdout_path() -> Path { "/dev/stdout" }
+
+spec fn are_one_file(first: io.Stat?, second: io.Stat?) -> Bool {
+  first?.kind is some(:file) and first?.device == second?.device and first?.inode == second?.inode
+}
+
 // These are only ever added to, even if the shell has sent them to a file.
 fn is_standard_stream(path: Path) -> Bool {
   path.display() is "/dev/stdout" | "/dev/stderr" | "/dev/fd/1" | "/dev/fd/2"

@@ -21,3 +21,23 @@ expect_refusal() {
 
 expect_refusal --final < s >> s
 expect_refusal < s >> s
+
+# It's the same file however it was named or opened, and even if it's partly read or has lost a name.
+ln -s s soft
+ln s hard
+expect_refusal < soft >> hard
+expect_refusal < s 1<> s
+expect_refusal <> s >&0
+{ read -r _; expect_refusal; } < s >> s
+{ rm hard; expect_refusal; } < hard >> s
+
+# Another file, pipes and a device are fine.
+echo か > expected
+"$PROGRAM" replay table.json --final < s > other
+cmp other expected
+cat s | "$PROGRAM" replay table.json --final | cmp - expected
+"$PROGRAM" replay table.json < /dev/null > /dev/null
+
+# So is the same file, if the samples are arguments.
+"$PROGRAM" replay table.json --final ka < s >> s
+cat before expected | cmp - s
