@@ -41,6 +41,7 @@
     among its keys or kept keys is a mistake, even if the rule is replaced.
 18. Unquoted keys, kept keys or an erase key that aren't in Unicode's composed form (NFC) are a mistake.
     Nothing is ever normalized.
+19. `replay` never adds its results to the file that it's reading samples from.
 
 ## Other rules that a user would notice
 - A key is one Unicode code point, and so is a character that's committed. Case matters.
@@ -79,6 +80,8 @@
   to a file. The table is added to that file. Any other link is judged by the file that it leads to.
 - Each sample starts afresh, in the starting mode. In standard input, LF or CR LF ends a sample, and
   isn't a key.
+- `replay` compares standard input and output after it has loaded the table, and exits with 2 if it's
+  denied a look at them. It doesn't look at standard error, so `< s >> s 2>&1` adds the refusal to s.
 - `show` and `replay` write keys and text as a rule file would, so spaces and control characters can
   be seen. By rule 12, they don't quote keys just for not being composed, though the rules that are
   listed for a loop do. `replay --final` prints the text as it is.

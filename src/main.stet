@@ -176,10 +176,28 @@ fn read_table(file: cli.File) -> Table {
   }
 }
 
+fn each_input_sample(visit: fn([u8]) fails Failure) {
+  if is_input_the_output() {
+    fail Failure.bad_input(
+      "standard input and output are the same file, so replay would read its own results"
+    )
+  }
+
+  io.each_stdin_line(visit)
+}
+
+// A terminal is often both, but doesn't give back what's written to it.
+fn is_input_the_output() -> Bool {
+  match (io.stat(stdin_path()), io.stat(stdout_path())) {
+    (some(input), some(output)) => input.kind is :file and input.is_same_file(output)
+    else => false
+  }
+}
+
 // The samples are the arguments or, if there are none, the lines of standard input.
 fn each_sample(arguments: [Text], visit: fn([u8]) fails Failure) {
   if arguments.is_empty() {
-    io.each_stdin_line(visit) catch io.Error(error) { fail Failure.bad_input("{error}") }
+    each_input_sample(visit) catch io.Error(error) { fail Failure.bad_input("{error}") }
   } else {
     for argument in arguments { visit(system.raw_name_bytes(argument)) }
   }
