@@ -215,6 +215,28 @@ test "a wrong erase line is reported, and so is a rule that has the erase key" w
   })
 }
 
+test "a second erase or start is reported after one with a bad escape or quote" with scenarios {
+  (source, first, second) = each(
+    (
+      "erase \"\\x08\"\nerase <\n<< -> 《\n",
+      "a quoted word has a bad escape or a raw control character",
+      "this file already has an `erase`, on line 1",
+    ),
+    (
+      "start \"kana\nstart kana\nmode kana\n",
+      `a quote isn't closed (for the key " itself, write "\"")`,
+      "this file already has a `start`, on line 1",
+    ),
+  )
+  with_tool(() => {
+    write_file("a.rules", source)
+    expect run_command("compile a.rules") == CommandResult {
+      exit_code: 1,
+      stderr: "keytable: a.rules:1: {first}\nkeytable: a.rules:2: {second}\n",
+    }
+  })
+}
+
 test "a loop through two layers is rejected, and the old table is left alone" with scenarios {
   with_tool(() => {
     write_file("mine", "t -> \"\" keep tt\n")
