@@ -259,6 +259,35 @@ test "a rule for any key on the keyboard, written without quotes, is read or rep
   }
 }
 
+test "a line's first two words decide if it's the file's one start or erase, whatever follows" {
+  (keyword, good_line) = each(("start", "start a"), ("erase", "erase <"))
+  (beginning, counts) = each(
+    ("{keyword}", true),
+    ("{keyword} a", true),
+    ("{keyword} \"->\"", true),
+    ("{keyword} ->a", true),
+    ("{keyword} # ->", true),
+    ("{keyword} ->", false),
+    ("\"{keyword}\"", false),
+    ("{keyword}s", false),
+    ("# {keyword}", false),
+  )
+
+  // Each way that a word can be wrong, including bytes that aren't UTF-8.
+  bad_words = [`"open`, `"\x08"`, `"a"b`, `""`, "\u{200b}", "e\u{302}", "two words", ""]
+  endings = bad_words.map(word => concat([word])) + [concat([[0x82]])]
+  for gap in Gap.all {
+    for ending in endings {
+      line = concat([" {beginning} ".replace(" ", gap.text), ending, "\n"])
+      layer = parse("f", concat([line, line, good_line]))
+      third = layer.mistakes.first_where(mistake => mistake.place.line == 3)
+      chosen = layer.start?.place.line else layer.erase?.place.line
+      expect (chosen != 3) == counts
+      expect third?.message.ends_with("`{keyword}`, on line 1") == if counts { true } else { none }
+    }
+  }
+}
+
 test "a comment may hold anything, unless it begins as a rule for # would" (gap: Gap, rest: Text) {
   start = each("# ka ->", "#ka ->", "#1 ->", "## ->", "# # ->", "#->", "# ->x", `# "->"`, `# "`)
   one_line = Text.from_chars(rest.char_list().filter(c => not line_breaks.has("{c}")))
