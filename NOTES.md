@@ -54,13 +54,15 @@
   line, and only the first loop. A line with a mistake gives no rule, so a later line doesn't count as
   repeating it, and it switches to nothing. But a rule or a `start` whose only mistake is to name a
   mode that has no heading, or to have the erase key, still counts.
-- An `erase` line that has a mistake names no key, so rules are checked against the last good one. A
-  file's second `erase` is a mistake even if its first is too, or if a later file overrides it.
+- A line whose first word is an unquoted `erase` or `start`, and whose second isn't an unquoted `->`,
+  counts as the file's one, whatever its mistake. So a second is a mistake even if the first is too,
+  or if a later file overrides it.
+- An `erase` line that has a mistake names no key, so rules are checked against the last good one.
 - A mode counts as reachable even if only its own rules switch to it.
 - A single mode's heading isn't a mistake even if the `start` names another mode. Only that `start` is.
   A heading whose name isn't valid doesn't count as a second mode.
 - A `start` that a later file overrides has to name a heading too, and doesn't make that mode
-  reachable. A file's second `start` is a mistake even if its first is too.
+  reachable.
 - The rules below a heading that has a mistake are checked as if they were in a mode of their own.
 - A heading lasts to the end of its file, so joining two files can put the second's first rules in it.
 - Loops are looked for after layering, so a personal rule can make one or mend one. A loop counts

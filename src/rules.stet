@@ -93,15 +93,22 @@ pub fn parse(file: Str, source: [u8]) -> Layer {
     place = Place { file, line: index + 1 }
     reader.add_line(line, place) catch error {
       reader.layer.mistakes.push(Mistake { place, message: error.message() })
-      if is_meant_as_heading(line.utf8_lossy()) { reader.section = :misnamed(place.line) }
+      reader.count_bad_line(line.utf8_lossy(), place)
     }
   }
 
   take reader.layer
 }
 
-fn is_meant_as_heading(line: Str) -> Bool {
-  words.begins_with(line, ["mode"]) and not words.begins_with(line, ["mode", "->"])
+// Whatever its mistake, a line still counts as a heading, or as the file's one `start` or `erase`.
+fn Reader.count_bad_line(edit self, line: Str, place: Place) {
+  if is_meant_as("mode", line) { @section = :misnamed(place.line) }
+  if is_meant_as("start", line) and @first_start is none { @first_start = place }
+  if is_meant_as("erase", line) and @first_erase is none { @first_erase = place }
+}
+
+fn is_meant_as(keyword: Str, line: Str) -> Bool {
+  words.begins_with(line, [keyword]) and not words.begins_with(line, [keyword, "->"])
 }
 
 // These are all of Unicode's. If one were left out, a comment would hide the rules that follow it.
