@@ -451,6 +451,19 @@ test "replay --final prints one line for each sample" with scenarios {
   })
 }
 
+test "joined sample files don't type their byte order marks" with scenarios {
+  mark = "\u{feff}"
+  samples = "{mark}ka\n{mark}ka\r\n{mark}{mark}ka;ka\nk{mark}a\n{mark}\ne\u{302}s ês q\n"
+  with_tool(() => {
+    write_file("kana.rules", "mode kana\nka -> か\n\"e\u{302}s\" -> X\nq -> e\u{302}\n")
+    write_file("plain.rules", "start kana\n; -> \"\" switch plain\nmode plain\n")
+    expect run_command("compile kana.rules -o t.json") == CommandResult {}
+    expect run_command("compile kana.rules plain.rules -o t.json") == CommandResult {}
+    expect run_command("replay t.json --final", input: samples)
+      == CommandResult { stdout: "か\nか\nかka\nk{mark}a\n\nX ês e\u{302}\n" }
+  })
+}
+
 test "show lists each state's moves and fallback" with scenarios {
   expected = """
     state  pending keys  key           commits    next
