@@ -464,6 +464,19 @@ test "joined sample files don't type their byte order marks" with scenarios {
   })
 }
 
+test "a byte order mark is a key, except at the start of a line of standard input" with scenarios {
+  command = each("replay table", "replay table --final")
+  marks = "\u{feff}".repeat(each(0..4))
+  keys = each("", "na", "n\u{feff}a", "n\u{feff}", " \u{feff}n", "\u{200b}n", "\u{fefc}n")
+  sample = marks + keys
+  with_table(() => {
+    expect run_command(command, input: "{sample}\n{sample}\r\n{sample}\n")
+      == run_command("{command} '{keys}' '{keys}' '{keys}'")
+    expect run_command("replay table --final '{sample}'").stdout
+      == marks + keys.replace("na", "ナ").replace("n", "ん") + "\n"
+  })
+}
+
 test "show lists each state's moves and fallback" with scenarios {
   expected = """
     state  pending keys  key           commits    next
