@@ -183,7 +183,14 @@ fn each_input_sample(visit: fn([u8]) fails Failure) {
     )
   }
 
-  io.each_stdin_line(visit)
+  io.each_stdin_line(line => visit(without_leading_marks(line)))
+}
+
+// Joining files can leave byte order marks at the start of any line.
+fn without_leading_marks(line: [u8]) -> [u8] {
+  var rest = line
+  while rest.strip_prefix("\u{feff}") is some(after_mark) { rest = after_mark }
+  rest
 }
 
 // A terminal is often both, but doesn't give back what's written to it.
