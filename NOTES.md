@@ -1,9 +1,8 @@
 # Notes
 
 ## Open questions
-- **Is it all right that text is committed later if there's an erase key?** Any pending key could
-  still be erased, so by rules 4, 5 and 14 its text has to wait. With `tokyo -> 東京` and
-  `tokyoto -> 東京都`, typing `tokyo` commits 東京 without an erase key, and leaves it pending with one.
+- **Should `show` and `replay` quote keys that aren't composed?** They don't, since by rule 12 old tables
+  show and replay as before. So such keys need quotes added if they're copied into a rule file.
 
 ## What must always hold
 1. The longest rule of the current mode that matches what I typed wins, whether or not it switches.
@@ -64,14 +63,13 @@
 - A `start` that a later file overrides has to name a heading too, and doesn't make that mode
   reachable.
 - The rules below a heading that has a mistake are checked as if they were in a mode of their own.
-- A heading lasts to the end of its file, so joining two files can put the second's first rules in it.
 - Loops are looked for after layering, so a personal rule can make one or mend one. A loop counts
   even if the right next key would avoid it, or if no typing could reach its mode. A rule is listed
   once, even if the loop uses it in several modes.
 - A personal rule can't delete a shared one. `x -> x` makes a key type itself.
 - A line of a rule file ends at any Unicode line break: LF, CR LF, CR, VT, FF, NEL, U+2028 or U+2029.
   So a word can only hold one as an escape. Any other white space separates a rule's words,
-  including the full-width space. So does a byte order mark outside quotes, so files can be joined.
+  including the full-width space. So does a byte order mark outside quotes.
 - The same rules give the same table, byte for byte, in whatever order their lines and headings come,
   so long as each rule is for the same mode, and the same mode starts.
 - `--out` can't name one of the rule files, even an empty one. That's reported after their mistakes
@@ -85,8 +83,8 @@
 - `replay` compares standard input and output after it has loaded the table, and exits with 2 if it's
   denied a look at them. It doesn't look at standard error, so `< s >> s 2>&1` adds the refusal to s.
 - `show` and `replay` write keys and text as a rule file would, so spaces and control characters can
-  be seen. By rule 12, they don't quote keys just for not being composed, though the rules that are
-  listed for a loop do. `replay --final` prints the text as it is.
+  be seen. Keys that aren't composed are only quoted for that in the rules that are listed for a loop.
+  `replay --final` prints the text as it is.
 - `show` lines up cells of up to 40 columns. A wider one is listed in full, and only moves the rest
   of its own row.
 - Each mode gets its own states for the rules that are for every mode, so a dictionary belongs under
