@@ -205,7 +205,6 @@ proof fn pending_by_steps(state_table: Table, modes: Modes, mode: Int, keys: [Ch
 
   decreases steps
 
-  right_for(state_table, modes, mode, Chars { chars: keys })
   if is_decided(rules_in(modes, mode), keys) {
     left = left_over(rules_in(modes, mode), keys)
     pending_by_steps(state_table, modes, next_mode(modes, mode, keys), left, steps - 1)
