@@ -22,8 +22,8 @@
    match.
 8. A compile never destroys a file that holds anything but a table.
 9. A compile that's refused changes no file.
-10. Rule files that an earlier version compiled, and that still compile, give the same table as they
-    did, byte for byte.
+10. A new kind of mistake only refuses files. Those that still compile give the same table as before
+    it became one, byte for byte.
 11. My keys are only matched by the rules of the mode that I'm in, and only a switching rule that wins
     changes the mode. Its kept keys and all later keys are then matched in the new mode.
 12. Rule files without modes, if they compile, give the same table as before there were modes, byte
