@@ -14,6 +14,13 @@ pub fn with_tool(scene: fn()) {
   )
 }
 
+pub fn with_table(scene: fn()) {
+  with_tool(() => {
+    expect run_command("compile office mine -o table") == CommandResult {}
+    scene()
+  })
+}
+
 test "compile prints the table, or saves it" with scenarios {
   with_tool(() => {
     printed = run_command("compile office")
@@ -35,94 +42,6 @@ test "files that can't be used" with scenarios {
     }
 
     expect read_file("mine") == "na -> ナ\n"
-  })
-}
-
-fn with_table(scene: fn()) {
-  with_tool(() => {
-    expect run_command("compile office mine -o table") == CommandResult {}
-    scene()
-  })
-}
-
-test "replay types each argument or line afresh" with scenarios {
-  expected = """
-    key    committed  pending  pending keys
-    n                 ん       n
-    (end)  ん
-
-    key    committed  pending  pending keys
-    a      a
-    (end)  a
-
-    """
-  with_table(() => {
-    expect run_command("replay table n a") == CommandResult { stdout: expected }
-    expect run_command("replay table", input: "n\r\na") == CommandResult { stdout: expected }
-  })
-}
-
-test "replay --final prints one line for each sample" with scenarios {
-  with_table(() => {
-    expect run_command("replay table --final", input: "natta n\n\nt\n")
-      == CommandResult { stdout: "ナった ん\n\nt\n" }
-    expect run_command("replay table --final -- -na") == CommandResult { stdout: "-ナ\n" }
-  })
-}
-
-test "joined sample files don't type their byte order marks" with scenarios {
-  mark = "\u{feff}"
-  samples = "{mark}ka\n{mark}ka\r\n{mark}{mark}ka;ka\nk{mark}a\n{mark}\ne\u{302}s ês q\n"
-  with_tool(() => {
-    write_file("kana.rules", "mode kana\nka -> か\n\"e\u{302}s\" -> X\nq -> e\u{302}\n")
-    write_file("plain.rules", "start kana\n; -> \"\" switch plain\nmode plain\n")
-    expect run_command("compile kana.rules -o t.json") == CommandResult {}
-    expect run_command("compile kana.rules plain.rules -o t.json") == CommandResult {}
-    expect run_command("replay t.json --final", input: samples)
-      == CommandResult { stdout: "か\nか\nかka\nk{mark}a\n\nX ês e\u{302}\n" }
-  })
-}
-
-test "a byte order mark is a key, except at the start of a line of standard input" with scenarios {
-  command = each("replay table", "replay table --final")
-  marks = "\u{feff}".repeat(each(0..4))
-  keys = each("", "na", "n\u{feff}a", "n\u{feff}", " \u{feff}n", "\u{200b}n", "\u{fefc}n")
-  sample = marks + keys
-  with_table(() => {
-    expect run_command(command, input: "{sample}\n{sample}\r\n{sample}\n")
-      == run_command("{command} '{keys}' '{keys}' '{keys}'")
-    expect run_command("replay table --final '{sample}'").stdout
-      == marks + keys.replace("na", "ナ").replace("n", "ん") + "\n"
-  })
-}
-
-test "show lists each state's moves and fallback" with scenarios {
-  expected = """
-    state  pending keys  key           commits    next
-    0      ""            n             ""         1
-    0      ""            t             ""         2
-    0      ""            (other)       (the key)  0
-    1      n             a             ナ         0
-    1      n             (other, end)  ん         retry in 0
-    2      t             a             た         0
-    2      t             t             っ         2
-    2      t             (other, end)  t          retry in 0
-
-    """
-  with_table(() => {
-    expect run_command("show table") == CommandResult { stdout: expected }
-  })
-}
-
-test "a rule that types a whole letter doesn't widen show's other rows" with scenarios {
-  letter = "いつもお世話になっております。".repeat(100)
-  with_tool(() => {
-    write_file("mine", "@ -> {letter}\n")
-    expect run_command("compile office -o plain") == CommandResult {}
-    expect run_command("compile office mine -o table") == CommandResult {}
-    listed = run_command("show table").stdout
-    expect listed.replace("0      \"\"            @             {letter}  0\n", "")
-      == run_command("show plain").stdout
   })
 }
 

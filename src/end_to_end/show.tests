@@ -1,0 +1,33 @@
+// What `show` prints.
+import server/scenarios { CommandResult, run_command, write_file }
+import ../main { with_table, with_tool }
+
+test "show lists each state's moves and fallback" with scenarios {
+  expected = """
+    state  pending keys  key           commits    next
+    0      ""            n             ""         1
+    0      ""            t             ""         2
+    0      ""            (other)       (the key)  0
+    1      n             a             ナ         0
+    1      n             (other, end)  ん         retry in 0
+    2      t             a             た         0
+    2      t             t             っ         2
+    2      t             (other, end)  t          retry in 0
+
+    """
+  with_table(() => {
+    expect run_command("show table") == CommandResult { stdout: expected }
+  })
+}
+
+test "a rule that types a whole letter doesn't widen show's other rows" with scenarios {
+  letter = "いつもお世話になっております。".repeat(100)
+  with_tool(() => {
+    write_file("mine", "@ -> {letter}\n")
+    expect run_command("compile office -o plain") == CommandResult {}
+    expect run_command("compile office mine -o table") == CommandResult {}
+    listed = run_command("show table").stdout
+    expect listed.replace("0      \"\"            @             {letter}  0\n", "")
+      == run_command("show plain").stdout
+  })
+}
