@@ -21,6 +21,35 @@ pub fn with_table(scene: fn()) {
   })
 }
 
+pub const languages = "kana.rules vi.rules plain.rules"
+
+// Adds the files in `languages`, their table t.json, and backspace.rules, which isn't in it.
+pub fn with_languages(scene: fn()) {
+  kana = """
+    ;k -> "" switch kana
+    mode kana
+    a -> あ
+    ka -> か
+    kya -> きゃ
+    ta -> た
+    n -> ん
+    na -> な
+    nya -> にゃ
+    tt -> っ keep t
+    , -> 、
+    E -> "" keep E switch plain
+
+    """
+  with_tool(() => {
+    write_file("kana.rules", kana)
+    write_file("vi.rules", ";v -> \"\" switch vi\nmode vi\nee -> \"\" keep ê\nêj -> ệ\n")
+    write_file("plain.rules", "; -> \"\" switch plain\nmode plain\n")
+    write_file("backspace.rules", "erase \"\\b\"\n")
+    expect run_command("compile {languages} -o t.json") == CommandResult {}
+    scene()
+  })
+}
+
 test "compile prints the table, or saves it" with scenarios {
   with_tool(() => {
     printed = run_command("compile office")
@@ -51,149 +80,6 @@ test "a file that isn't a table is refused" with scenarios {
     result = run_command(command)
     expect result.exit_code == 2 and result.stdout == ""
     expect result.stderr.starts_with("keytable: office isn't a compiled table: ")
-  })
-}
-
-fn with_languages(scene: fn()) {
-  kana = """
-    ;k -> "" switch kana
-    mode kana
-    ta -> た
-    na -> な
-    ka -> か
-    n -> ん
-    tt -> っ keep t
-    , -> 、
-    E -> "" keep E switch plain
-
-    """
-  with_tool(() => {
-    write_file("kana.rules", kana)
-    write_file("vi.rules", ";v -> \"\" switch vi\nmode vi\nee -> \"\" keep ê\nêj -> ệ\n")
-    write_file("plain.rules", "; -> \"\" switch plain\nmode plain\n")
-    expect run_command("compile kana.rules vi.rules plain.rules -o t.json") == CommandResult {}
-    scene()
-  })
-}
-
-test "one table types several languages, and each sample begins in the first" with scenarios {
-  samples = "tanaka ;vVieejt ;ta;kttan\nttaEka\nta,;vta,\n"
-  with_languages(() => {
-    expect run_command("replay t.json --final", input: samples)
-      == CommandResult { stdout: "たなか Việt taったん\nったEka\nた、ta,\n" }
-  })
-}
-
-test "replay shows the mode after every key" with scenarios {
-  expected = """
-    key    mode   committed  pending  pending keys
-    n      kana              ん       n
-    ;      kana   ん                  ;
-    v      vi     ん
-    e      vi     ん         e        e
-    e      vi     ん         ê        ê
-    ;      vi     んê                 ;
-    (end)  plain  んê
-
-    """
-  with_languages(() => {
-    expect run_command("replay t.json", input: "n;vee;") == CommandResult { stdout: expected }
-  })
-}
-
-test "my file can change every mode, one mode, and where typing starts" with scenarios {
-  mine = ", -> ，\nmode vi\n, -> ,\nstart plain\nmode plain\nmode -> M\nstart -> switch\n"
-  with_languages(() => {
-    write_file("mine.rules", mine)
-    expect run_command("compile kana.rules vi.rules plain.rules mine.rules -o t.json")
-      == CommandResult {}
-    expect run_command("replay t.json --final", input: "ta,;kta,;vta,\nmode start;kmode\n")
-      == CommandResult { stdout: "ta，た，ta,\nM switchmode\n" }
-  })
-}
-
-test "--out replaces either kind of table with either" with scenarios {
-  first = each("office", "kana.rules vi.rules plain.rules")
-  second = each("mine", "plain.rules kana.rules")
-  with_languages(() => {
-    expect run_command("compile {first} -o table") == CommandResult {}
-    expect run_command("compile {second} -o table") == CommandResult {}
-    expect read_file("table") == run_command("compile {second}").stdout
-  })
-}
-
-fn with_erase_key(scene: fn()) {
-  kana = """
-    erase "\\b"
-    ;k -> "" switch kana
-    mode kana
-    a -> あ
-    ka -> か
-    kya -> きゃ
-    ta -> た
-    n -> ん
-    na -> な
-    nya -> にゃ
-    tt -> っ keep t
-
-    """
-  with_tool(() => {
-    write_file("kana.rules", kana)
-    write_file("vi.rules", ";v -> \"\" switch vi\nmode vi\nee -> \"\" keep ê\nêj -> ệ\n")
-    write_file("mine.rules", "mode vi\nerase <\n[ -> <\n")
-    scene()
-  })
-}
-
-test "Backspace erases a mistyped key, or is left to my editor" with scenarios {
-  bs = "\u{8}"
-  samples = "ky{bs}a\nky{bs}{bs}a\nny{bs}\nka{bs}\nk{bs}{bs}a\n;{bs}ka\n;vVee{bs}j\nky<a\n"
-  with_erase_key(() => {
-    expect run_command("compile kana.rules vi.rules -o t.json") == CommandResult {}
-    expect run_command("replay t.json --final", input: samples)
-      == CommandResult { stdout: "か\nあ\nん\nか{bs}\n{bs}あ\nか\nVj\nky<あ\n" }
-  })
-}
-
-test "my erase key replaces the shared one in every mode, and gets a row" with scenarios {
-  expected = """
-    key    mode  committed  pending  pending keys
-    k      kana             k        k
-    y      kana             ky       ky
-    <      kana             k        k
-    a      kana  か
-    <      kana  か<
-    (end)  kana  か<
-
-    """
-  with_erase_key(() => {
-    expect run_command("compile kana.rules vi.rules mine.rules -o t.json") == CommandResult {}
-    expect run_command("replay t.json --final", input: "ky<a\nky\u{8}a\n;v;<e[;kny<a\nttan\n")
-      == CommandResult { stdout: "か\nky\u{8}あ\ne<な\nったん\n" }
-    expect run_command("replay t.json 'ky<a<'") == CommandResult { stdout: expected }
-  })
-}
-
-test "the erase key is saved as an ordinary move, so other programs need no change" with scenarios {
-  with_tool(() => {
-    write_file("mine", "n -> ん\nna -> な\nerase \"\\b\"\n")
-    expect run_command("compile mine").stdout
-      == `{"states":[{"pending":"","fallback":"","moves":{"n":{"text":"","next":1}}},`
-        + `{"pending":"n","fallback":"ん","moves":{"a":{"text":"な","next":0},`
-        + `"\b":{"text":"","next":0}}}]}`
-        + "\n"
-  })
-}
-
-test "with no erase line, a table with modes is as it always was, byte for byte" with scenarios {
-  with_tool(() => {
-    write_file("mine", "start kana\nmode kana\n; -> XY switch plain\n;; -> XZ\nmode plain\n")
-    expect run_command("compile mine").stdout
-      == `{"modes":["kana","plain"],"states":[`
-        + `{"pending":"","fallback":"","moves":{";":{"text":"X","next":2}},"mode":0},`
-        + `{"pending":"","fallback":"","moves":{},"mode":1},`
-        + `{"pending":";","fallback":"Y","moves":{";":{"text":"Z","next":0}},"mode":0,"retry":1}]}`
-        + "\n"
   })
 }
 
