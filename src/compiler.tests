@@ -186,20 +186,49 @@ test "long rules either compile, or are rejected with just the rules that repeat
   }
 }
 
+// Where a table is after some keys, in the model's terms, and where it is if the input then ends.
+data Snapshot { waiting: Progress, finished: Progress }
+
+fn snapshot(compiled_table: Table, keys: Str) -> Snapshot {
+  fed = compiled_table.feed(keys.char_list())
+  state = compiled_table.states[fed.next]
+  Snapshot {
+    waiting: Progress {
+      text: Text.from_chars(fed.text),
+      pending: Text.from_chars(state.pending),
+      mode: compiled_table.modes[state.mode],
+    },
+    finished: Progress {
+      text: Text.from_chars(fed.text + state.fallback),
+      mode: compiled_table.modes[state.retry],
+    },
+  }
+}
+
+// For a table that has no erase key, and starts in `mode`.
+fn expect_to_follow_model(
+  compiled_table: Table,
+  model_rules: [ModelRule],
+  typing: Str,
+  mode: Str = "",
+) {
+  for size in 0..=typing.size {
+    keys = typing[..size]
+    actual = snapshot(compiled_table, keys)
+    certain = model.certain_for_good(model_rules, keys, mode)
+    waiting = Progress { mode }.after(model_rules, keys)
+    expect actual.waiting == Progress { ..waiting, text: certain }
+    expect actual.finished == model.finish(model_rules, keys, mode)
+  }
+}
+
 test "with long rules, the text and the pending keys are the model's after every key" (seed: u64) {
   var rng = random.new(seed)
   for _ in 0..5 {
     model_rules = model.random_long_rules(edit rng)
     compiled_table = compiled(model_rules) catch _ { continue }
     typing = model.random_typing(edit rng, model_rules)
-    for size in 0..=typing.size {
-      keys = typing[..size]
-      fed = compiled_table.feed(keys.char_list())
-      state = compiled_table.states[fed.next]
-      expect Text.from_chars(fed.text) == model.certain_for_good(model_rules, keys)
-      expect Text.from_chars(fed.text + state.fallback) == model.final_text(model_rules, keys)
-      expect Text.from_chars(state.pending) == Progress {}.after(model_rules, keys).pending
-    }
+    expect_to_follow_model(compiled_table, model_rules, typing)
   }
 }
 
@@ -219,19 +248,7 @@ test "with modes, the table is the model's after every key, or the loop is the m
     }
 
     typing = model.random_typing(edit rng, model_rules)
-    for size in 0..=typing.size {
-      keys = typing[..size]
-      fed = compiled_table.feed(keys.char_list())
-      state = compiled_table.states[fed.next]
-      waiting = Progress { mode: "p" }.after(model_rules, keys)
-      expect Text.from_chars(fed.text) == model.certain_for_good(model_rules, keys, "p")
-      expect Text.from_chars(state.pending) == waiting.pending
-      expect compiled_table.modes[state.mode] == waiting.mode
-      expect model.finish(model_rules, keys, "p") == Progress {
-        text: Text.from_chars(fed.text + state.fallback),
-        mode: compiled_table.modes[state.retry],
-      }
-    }
+    expect_to_follow_model(compiled_table, model_rules, typing, "p")
   }
 }
 
@@ -247,18 +264,11 @@ test "with an erase key, the table is the model's after every key" (seed: u64) {
     var progress = Progress { mode: "p" }
     for at, key in typing {
       progress = progress.press(model_rules, key)
-      fed = compiled_table.feed(typing[..=at])
-      state = compiled_table.states[fed.next]
-      expect progress == Progress {
-        text: Text.from_chars(fed.text),
-        pending: Text.from_chars(state.pending),
-        mode: compiled_table.modes[state.mode],
-      }
+      actual = snapshot(compiled_table, Text.from_chars(typing[..=at]))
+      expect actual.waiting == progress
 
-      expect model.finish(model_rules, progress.pending, progress.mode) == Progress {
-        text: Text.from_chars(state.fallback),
-        mode: compiled_table.modes[state.retry],
-      }
+      rest = try model.finish(model_rules, progress.pending, progress.mode)
+      expect actual.finished == Progress { ..rest, text: progress.text + rest.text }
     }
   }
 }

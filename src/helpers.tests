@@ -18,11 +18,10 @@ pub fn modes_of(source: Str) -> Modes {
 }
 
 // In kana, `; -> ! switch plain` and `;k -> ""`. Plain has no rules.
-pub fn switching_table() -> Table {
-  table_file.decode(
-    `{"modes":["kana","plain"],"states":[`
-      + `{"pending":"","fallback":"","moves":{";":{"text":"","next":2}},"mode":0},`
-      + `{"pending":"","fallback":"","moves":{},"mode":1},`
-      + `{"pending":";","fallback":"!","moves":{"k":{"text":"","next":0}},"mode":0,"retry":1}]}`
-  )
-}
+pub const switching_json = `{"modes":["kana","plain"],"states":[`
+  + `{"pending":"","fallback":"","moves":{";":{"text":"","next":2}},"mode":0},`
+  + `{"pending":"","fallback":"","moves":{},"mode":1},`
+  + `{"pending":";","fallback":"!","moves":{"k":{"text":"","next":0}},"mode":0,"retry":1}]}`
+  + "\n"
+
+pub fn switching_table() -> Table { table_file.decode(switching_json) }

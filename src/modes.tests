@@ -51,14 +51,14 @@ test "a switch has to name a heading, even if its rule is replaced" {
   expect mistakes("a -> 1 switch x") == ["1:1 no file has the heading `mode x`"]
 }
 
-test "a mode that can't be entered is reported once, at its first heading" {
+test "a mode that's never named is reported once, at its first heading" {
   message = "no rule switches to the mode y, and typing doesn't start in it"
   expect mistakes("mode x | a -> 1 switch x; mode y; mode y | mode y") == ["2:2 {message}"]
   expect mistakes("mode y | mode x; start x") == ["1:1 {message}"]
   expect mistakes("mode x; mode y; start y | start x") == ["1:2 {message}"]
 }
 
-test "any rule's switch is a way into a mode" {
+test "any rule's switch counts as naming a mode" {
   source = each(
     "a -> 1 switch y | mode x | mode y",
     "mode x; a -> 1 switch y; mode y | a -> 2",
@@ -129,6 +129,6 @@ test bad_lines {
   "erase <; mode x; < -> 1; a; mode y; < -> 2 switch z; mode x; a< -> 3; < -> 4" => "1:2 1:3 1:4 1:5 1:6 1:8 1:9"
   "erase <; mode; < -> 1; mode; < -> 2"                     => "1:2 1:3 1:4 1:5"
 
-  // The rule still counts, as a way into a mode and as the first for its keys.
+  // The rule still counts, as naming a mode and as the first for its keys.
   "erase <; mode x; a -> 1 keep < switch y; a -> 2; mode y" => "1:2 1:3 1:4"
 }

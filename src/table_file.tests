@@ -1,6 +1,6 @@
 import random
 import ./compiler
-import ./helpers { modes_of }
+import ./helpers { modes_of, switching_json }
 import ./model
 
 const start_json = `{"pending":"","fallback":"","moves":{"n":{"text":"","next":1}}}`
@@ -60,17 +60,11 @@ test "a damaged table is refused" {
   expect decode(table_json.replace(part, damaged)) fails NotATable { .. }
 }
 
-const modes_json = `{"modes":["kana","plain"],"states":[`
-  + `{"pending":"","fallback":"","moves":{";":{"text":"","next":2}},"mode":0},`
-  + `{"pending":"","fallback":"","moves":{},"mode":1},`
-  + `{"pending":";","fallback":"!","moves":{"k":{"text":"","next":0}},"mode":0,"retry":1}]}`
-  + "\n"
-
 test "a table with modes reads back" {
-  loaded = decode(modes_json)
+  loaded = decode(switching_json)
   expect loaded.modes == ["kana", "plain"]
   expect loaded.states.map(state => (state.mode, state.retry)) == [(0, 0), (1, 1), (0, 1)]
-  expect encode(loaded) == modes_json
+  expect encode(loaded) == switching_json
 }
 
 test "a table whose modes are damaged is refused" {
@@ -88,7 +82,7 @@ test "a table whose modes are damaged is refused" {
     (`"mode":0,`, `"mode":2,`),
     (`"retry":1`, `"retry":2`),
   )
-  expect decode(modes_json.replace(part, damaged)) fails NotATable { .. }
+  expect decode(switching_json.replace(part, damaged)) fails NotATable { .. }
 }
 
 test "a table without modes has none of their fields" {
