@@ -25,3 +25,10 @@ pub const switching_json = `{"modes":["kana","plain"],"states":[`
   + "\n"
 
 pub fn switching_table() -> Table { table_file.decode(switching_json) }
+
+// The text for @ is 40 columns wide, and that for & is 42.
+pub const wide_json = `{"states":[{"pending":"","fallback":"","moves":{`
+  + `"@":{"text":"ああああああああああああああああああああ","next":0},`
+  + `"&":{"text":"いいいいいいいいいいいいいいいいいいいいい","next":0},`
+  + `"n":{"text":"","next":1}}},`
+  + `{"pending":"n","fallback":"ん","moves":{"a":{"text":"な","next":0}}}]}`

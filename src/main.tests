@@ -81,3 +81,15 @@ test "a file that isn't a table is refused" with scenarios {
     expect result.stderr.starts_with("keytable: office isn't a compiled table: ")
   })
 }
+
+test "a table with a move that leads nowhere is refused" with scenarios {
+  damaged = `{"states":[{"pending":"","fallback":"","moves":{"n":{"text":"","next":1}}}]}`
+  with_tool(() => {
+    write_file("t.json", damaged)
+    expect run_command("replay t.json a") == CommandResult {
+      exit_code: 2,
+      stderr: "keytable: t.json isn't a compiled table:"
+        + " it lacks an empty start state, or a state that a move leads to\n",
+    }
+  })
+}

@@ -172,6 +172,17 @@ test "a second erase or start is reported after one with a bad escape or quote" 
   })
 }
 
+test "a rule below a bad heading is still checked for the erase key" with scenarios {
+  with_tool(() => {
+    write_file("a.rules", "erase <\nmode \"kana\"\nka -> か\n<< -> 《\n")
+    expect run_command("compile a.rules") == CommandResult {
+      exit_code: 1,
+      stderr: "keytable: a.rules:2: a mode's name can't be quoted, or be ->\n"
+        + "keytable: a.rules:4: < is the erase key (a.rules:1), so no rule can match or keep it\n",
+    }
+  })
+}
+
 test "a loop through two layers is rejected, and the old table is left alone" with scenarios {
   with_tool(() => {
     write_file("mine", "t -> \"\" keep tt\n")
@@ -211,5 +222,17 @@ test "a rule that a loop uses in two modes is listed once" with scenarios {
       "keytable: loop:3: b -> y keep a switch two",
       "keytable: more:2: b -> z keep a switch one",
     ]
+  })
+}
+
+test "the rules in a loop are listed with quotes on keys that aren't composed" with scenarios {
+  rule = "\"e\u{302}\" -> x keep \"e\u{302}\""
+  with_tool(() => {
+    write_file("a.rules", "{rule}\n")
+    expect run_command("compile a.rules") == CommandResult {
+      exit_code: 1,
+      stderr: "keytable: typing e\u{302} would feed keys back forever, through these rules:\n"
+        + "keytable: a.rules:1: {rule}\n",
+    }
   })
 }

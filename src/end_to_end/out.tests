@@ -114,6 +114,19 @@ test "a mistake in the rules is reported before a file that isn't a table" with 
   })
 }
 
+test "--out can't name even an empty rule file, and that's reported before a loop" with scenarios {
+  with_tool(() => {
+    write_file("loop.rules", "a -> x keep a\n")
+    write_file("empty.rules", "")
+    expect run_command("compile loop.rules empty.rules -o empty.rules") == CommandResult {
+      exit_code: 2,
+      stderr: "keytable: --out would overwrite the rules in empty.rules\n",
+    }
+
+    expect read_file("empty.rules") == ""
+  })
+}
+
 test "two compiles at once don't refuse each other's table" with scenarios {
   with_tool(() => {
     if each(false, true) { write_file("table", edited_table) }

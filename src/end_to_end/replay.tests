@@ -1,5 +1,6 @@
 // How `replay` takes its samples, and what it prints.
 import server/scenarios { CommandResult, run_command, write_file }
+import ../helpers { wide_json }
 import ../main { with_table, with_tool }
 
 test "replay types each argument or line afresh" with scenarios {
@@ -50,5 +51,44 @@ test "a byte order mark is a key, except at the start of a line of standard inpu
       == run_command("{command} '{keys}' '{keys}' '{keys}'")
     expect run_command("replay table --final '{sample}'").stdout
       == marks + keys.replace("na", "ナ").replace("n", "ん") + "\n"
+  })
+}
+
+test "replay lines up each sample by itself, however wide its cells are" with scenarios {
+  expected = """
+    key    committed  pending  pending keys
+    -      -
+    n      -          ん       n
+    " "    "-ん "
+    n      "-ん "     ん       n
+    (end)  "-ん ん"
+
+    key    committed                                     pending  pending keys
+    &      いいいいいいいいいいいいいいいいいいいいい
+    n      いいいいいいいいいいいいいいいいいいいいい    ん       n
+    (end)  いいいいいいいいいいいいいいいいいいいいいん
+
+    """
+  with_tool(() => {
+    write_file("t.json", wide_json)
+    expect run_command("replay t.json -- '-n n' '&n'") == CommandResult { stdout: expected }
+  })
+}
+
+test "replay doesn't quote keys merely because they aren't composed" with scenarios {
+  saved = `{"states":[{"pending":"","fallback":"","moves":{"e":{"text":"","next":1}}},`
+    + `{"pending":"e","fallback":"e","moves":{"\u0302":{"text":"","next":2}}},`
+    + `{"pending":"e\u0302","fallback":"e\u0302","moves":{"s":{"text":"X","next":0}}}]}`
+  expected = """
+    key    committed  pending  pending keys
+    e                 e        e
+    \u{302}                  e\u{302}        e\u{302}
+    s      X
+    (end)  X
+
+    """
+  with_tool(() => {
+    write_file("t.json", saved)
+    expect run_command("replay t.json", input: "e\u{302}s\n") == CommandResult { stdout: expected }
   })
 }
