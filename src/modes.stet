@@ -1,7 +1,7 @@
 // Layers the rule files into one set of rules for each mode, and checks the names and the erase key
 // that they use.
 import ./meaning
-import ./rules { EraseKey, Keys, Layer, Mention, Mistake, Rule, Rules }
+import ./rules { EraseKey, Keys, Layer, Mention, Mistake, Rule, Rules, Section }
 import ./states { start, unnamed }
 import ./words
 
@@ -73,8 +73,7 @@ pub fn combine(layers: [Layer]) -> Layered {
 
 // Within one file, a mode's own rule comes before the one for every mode.
 spec fn rule_in(layer: Layer, mode: Text, keys: Keys) -> Rule? {
-  if layer.own_rules.get(mode) is some(own) and own.has(keys) { return own.get(keys) }
-  layer.rules.get(keys)
+  layer.sections.get(:mode(mode))?.get(keys) else layer.sections.get(:every_mode)?.get(keys)
 }
 
 spec fn is_layered(layered: Rules, layers: [Layer], mode: Text) -> Bool {
@@ -97,13 +96,24 @@ spec fn is_layered(layered: Rules, layers: [Layer], mode: Text) -> Bool {
 fn rules_for(layers: [Layer], mode: Text) -> Rules {
   claim is_layered(result, layers, mode)
 
+  own_section = Section.mode(mode)
   var layered: Rules = Map()
   for layer in layers {
-    layered = rules.overlay(take layered, layer.rules)
-    if layer.own_rules.get(mode) is some(own) { layered = rules.overlay(take layered, own) }
+    if layer.sections.get(:every_mode) is some(common) { layered = overlay(take layered, common) }
+    if layer.sections.get(own_section) is some(own) { layered = overlay(take layered, own) }
   }
 
   layered
+}
+
+// Lays personal rules over shared ones.
+fn overlay(take shared_rules: Rules, personal_rules: Rules) -> Rules {
+  claim every keys: Keys {
+    result.get(keys) == (personal_rules.get(keys) else (old shared_rules).get(keys))
+  }
+
+  for keys, rule in personal_rules { shared_rules[keys] = rule }
+  shared_rules
 }
 
 fn starting_mode(layers: [Layer]) -> Text {
@@ -238,9 +248,7 @@ spec fn are_without(written: Rules, key: Char) -> Bool {
 }
 
 spec fn is_without(layer: Layer, key: Char) -> Bool {
-  are_without(layer.rules, key)
-    and (every _, own in layer.own_rules { are_without(own, key) })
-    and every _, stray in layer.misnamed { are_without(stray, key) }
+  every _, written in layer.sections { are_without(written, key) }
 }
 
 // Whether this file's names are right, and none of its rules matches or keeps the erase key.
@@ -343,9 +351,8 @@ fn erase_clashes(layer: Layer, erase: EraseKey?) -> List<Mistake> {
   claim result.is_empty() == if erase is some(chosen) { is_without(layer, chosen.key) }
 
   chosen = erase else return []
-  var mistakes = clashes_in(layer.rules, chosen)
-  for _, own in layer.own_rules { mistakes.append(clashes_in(own, chosen)) }
-  for _, stray in layer.misnamed { mistakes.append(clashes_in(stray, chosen)) }
+  var mistakes = List<Mistake>()
+  for _, written in layer.sections { mistakes.append(clashes_in(written, chosen)) }
   mistakes
 }
 

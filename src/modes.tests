@@ -33,6 +33,13 @@ test listed {
   "mode x; mode X"                               => "x: X:"
 }
 
+test "a personal rule replaces the whole shared rule for its keys, and no other" {
+  office = rules.parse("office", "k -> K\nkk -> っ keep k\nkka -> X").sections[:every_mode]
+  mine = rules.parse("mine", "kk -> ッ\nz -> Z").sections[:every_mode]
+  expect rules.listed(overlay(office, mine))
+    == ["office:1 k -> K", "mine:1 kk -> ッ", "office:3 kka -> X", "mine:2 z -> Z"]
+}
+
 fn mistakes(source: Str) -> List<Text> {
   combine(layers_of(source)).mistakes.map(mistake => "{mistake.place} {mistake.message}")
 }

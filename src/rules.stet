@@ -1,4 +1,4 @@
-// Typing rules: reading them from a file, and layering one file's rules over another's.
+// Typing rules, and how they're read from one file.
 import ./words
 
 // A key is one Unicode character.
@@ -25,11 +25,15 @@ pub data Mention { name: Text, place: Place }
 // The key that an `erase` line names, and where that line is.
 pub data EraseKey { key: Char, place: Place }
 
+// The part of a file that a rule is in.
+pub type Section =
+  | every_mode              // Above the first heading.
+  | mode(Text)              // Below any heading with this name.
+  | bad_heading(line: Int)  // Below a heading that has a mistake. These rules are only checked.
+
 // What one file says. It can only be used if it has no mistakes.
 pub data Layer {
-  rules: Rules = Map(),                 // Those above the first heading, which are for every mode.
-  own_rules: Map<Text, Rules> = Map(),  // Those below the headings, by their mode's name.
-  misnamed: Map<Int, Rules> = Map(),    // Those below a heading that has a mistake, by its line.
+  sections: Map<Section, Rules> = Map(),
   headings: List<Mention> = [],
   switches: List<Mention> = [],
   start: Mention? = none,
@@ -76,9 +80,6 @@ fn LineError.message(self) -> Text {
 
 fn code_point(c: Char) -> Text { "U+{Int(c).hex(4).upper_ascii()}" }
 
-// Where the next rule goes. Below a heading that has a mistake, rules are only checked.
-type Section = every_mode | mode(Text) | misnamed(line: Int)
-
 type Reader {
   layer: Layer = Layer {},
   section: Section = :every_mode,
@@ -102,7 +103,7 @@ pub fn parse(file: Str, source: [u8]) -> Layer {
 
 // Whatever its mistake, a line still counts as a heading, or as the file's one `start` or `erase`.
 fn Reader.count_bad_line(edit self, line: Str, place: Place) {
-  if is_meant_as("mode", line) { @section = :misnamed(place.line) }
+  if is_meant_as("mode", line) { @section = :bad_heading(place.line) }
   if is_meant_as("start", line) and @first_start is none { @first_start = place }
   if is_meant_as("erase", line) and @first_erase is none { @first_erase = place }
 }
@@ -210,28 +211,13 @@ fn Reader.add_rule(edit self, line_words: [words.Word], place: Place) {
 
   keys = Keys.of(copy matched.chars) else fail LineError.no_keys
   rule = Rule { text: text.chars, kept: kept.chars, switch, place }
-  match edit @section {
-    :every_mode => add_once(edit @layer.rules, keys, rule)
-    :mode(name) => add_once(edit @layer.own_rules.get_or_insert(name, Map()), keys, rule)
-    :misnamed(line) => add_once(edit @layer.misnamed.get_or_insert(line, Map()), keys, rule)
-  }
-
+  add_once(edit @layer.sections.get_or_insert(@section, Map()), keys, rule)
   if switch is some(name) { @layer.switches.push(Mention { name, place }) }
 }
 
 fn add_once(edit rules: Rules, take keys: Keys, take rule: Rule) {
   if rules.get(keys) is some(first) { fail LineError.repeated(first.place) }
   rules[keys] = rule
-}
-
-// Lays personal rules over shared ones.
-pub fn overlay(take shared_rules: Rules, personal_rules: Rules) -> Rules {
-  claim every keys: Keys {
-    result.get(keys) == (personal_rules.get(keys) else (old shared_rules).get(keys))
-  }
-
-  for keys, rule in personal_rules { shared_rules[keys] = rule }
-  shared_rules
 }
 
 // Writes a rule as a line of a rule file.

@@ -1,7 +1,10 @@
 import json
 import unicode
 
-fn listed(rules: Rules) -> List<Text> {
+// The rules that are for every mode.
+fn Layer.common_rules(self) -> Rules { @sections.get(:every_mode) else Map() }
+
+pub fn listed(rules: Rules) -> List<Text> {
   rules.map((keys, rule) => "{rule.place} {spell(keys, rule)}")
 }
 
@@ -12,12 +15,12 @@ fn mistakes(source: [u8]) -> List<Text> {
 test "a file may have comments, blank lines, a byte order mark and CR LF" {
   layer = parse("f", "\u{feff}ka -> か\r\n\r\n# Doubled.\r\nkk -> っ keep k # So kka works.")
   expect layer.mistakes.is_empty()
-  expect listed(layer.rules) == ["f:1 ka -> か", "f:4 kk -> っ keep k"]
+  expect listed(layer.common_rules()) == ["f:1 ka -> か", "f:4 kk -> っ keep k"]
 }
 
 test "the words of the syntax can be keys and text too" {
   layer = parse("f", "-> -> →\nkeep -> keep keep keep")
-  expect listed(layer.rules) == ["f:1 -> -> →", "f:2 keep -> keep keep keep"]
+  expect listed(layer.common_rules()) == ["f:1 -> -> →", "f:2 keep -> keep keep keep"]
 }
 
 test "a line of any other shape isn't a rule" {
@@ -54,7 +57,7 @@ test "a bare # and unprintable keys are reported along with the other mistakes" 
 test "mode and start can still be keys, and the words of the syntax can be names" {
   layer = parse("f", "mode -> x\nstart -> switch\nmode start # Why not?\nstart mode\nmode a#\"")
   expect layer.mistakes.is_empty()
-  expect listed(layer.rules) == ["f:1 mode -> x", "f:2 start -> switch"]
+  expect listed(layer.common_rules()) == ["f:1 mode -> x", "f:2 start -> switch"]
   expect layer.headings.map(heading => "{heading.place} {heading.name}") == ["f:3 start", `f:5 a#"`]
   expect layer.start?.name == "mode"
 }
@@ -73,7 +76,7 @@ test "a name is one unquoted word, with no unprintable character" {
 
 test "a rule may end with a switch, after any kept keys" {
   line = each("a -> b switch c", "a -> b keep c switch d", "a -> switch keep switch switch keep")
-  expect listed(parse("f", line).rules) == ["f:1 {line}"]
+  expect listed(parse("f", line).common_rules()) == ["f:1 {line}"]
 }
 
 test "a switch anywhere else is a mistake" {
@@ -87,7 +90,7 @@ test "a switch anywhere else is a mistake" {
     "switch c",
   )
   layer = parse("f", line)
-  expect layer.rules.is_empty() and layer.switches.is_empty() and layer.mistakes.size == 1
+  expect layer.common_rules().is_empty() and layer.switches.is_empty() and layer.mistakes.size == 1
 }
 
 test "a quoted keyword or a lone arrow makes no heading" {
@@ -102,7 +105,7 @@ test "a file has at most one start" {
 test "an erase line names one key, which is written as a rule's keys are" {
   (word, key) = each(("<", '<'), (`"\b"`, '\u{8}'), (`"#"`, '#'), (`" "`, ' '), ("🔙", '🔙'))
   layer = parse("f", "erase -> x\nmode a\nerase {word} # Oops.")
-  expect layer.mistakes.is_empty() and listed(layer.rules) == ["f:1 erase -> x"]
+  expect layer.mistakes.is_empty() and listed(layer.common_rules()) == ["f:1 erase -> x"]
   expect layer.erase == EraseKey { key, place: Place { file: "f", line: 3 } }
 }
 
@@ -129,7 +132,7 @@ test "quoted keys, text and names needn't be composed, and are written back as t
   word = "e\u{302}"
   rule = "\"{word}\" -> {word} keep \"{word}\" switch {word}"
   layer = parse("f", "{rule} # {word}\nmode {word}\nstart {word}")
-  expect layer.mistakes.is_empty() and listed(layer.rules) == ["f:1 {rule}"]
+  expect layer.mistakes.is_empty() and listed(layer.common_rules()) == ["f:1 {rule}"]
   expect layer.headings[0].name == word and layer.start?.name == word
 }
 
@@ -152,14 +155,7 @@ test "the rules below a bad heading only repeat each other" {
 
 test "a spelled rule reads back" (keys: Keys, text: List<Char>, kept: List<Char>) {
   rule = Rule { text, kept, place: Place { file: "f", line: 1 } }
-  expect parse("f", spell(keys, rule)).rules.get(keys) == rule
-}
-
-test "a personal rule replaces the whole shared rule for its keys, and no other" {
-  office = parse("office", "k -> K\nkk -> っ keep k\nkka -> X").rules
-  mine = parse("mine", "kk -> ッ\nz -> Z").rules
-  expect listed(overlay(office, mine))
-    == ["office:1 k -> K", "mine:1 kk -> ッ", "office:3 kka -> X", "mine:2 z -> Z"]
+  expect parse("f", spell(keys, rule)).common_rules().get(keys) == rule
 }
 
 // Unicode's mandatory line breaks.
@@ -209,7 +205,7 @@ fn Draft.add(edit self, line: WrittenLine) {
 
 fn Draft.expect_to_read_back(self) {
   layer = parse("f", @source)
-  expect layer.rules == @rules
+  expect layer.common_rules() == @rules
   expect layer.mistakes.map(mistake => mistake.place.line) == @bad_lines
 }
 
@@ -252,9 +248,9 @@ test "a rule for any key on the keyboard, written without quotes, is read or rep
     if has_comment { line.add("{gap.text}# -> y") }
     layer = parse("f", line)
     if key is '"' | '#' {
-      expect layer.rules.is_empty() and layer.mistakes.size == 1
+      expect layer.common_rules().is_empty() and layer.mistakes.size == 1
     } else {
-      expect listed(layer.rules) == ["f:1 {key} -> x"] and layer.mistakes.is_empty()
+      expect listed(layer.common_rules()) == ["f:1 {key} -> x"] and layer.mistakes.is_empty()
     }
   }
 }
@@ -292,7 +288,7 @@ test "a comment may hold anything, unless it begins as a rule for # would" (gap:
   start = each("# ka ->", "#ka ->", "#1 ->", "## ->", "# # ->", "#->", "# ->x", `# "->"`, `# "`)
   one_line = Text.from_chars(rest.char_list().filter(c => not line_breaks.has("{c}")))
   layer = parse("f", "{start} {one_line}".replace(" ", gap.text))
-  expect layer.rules.is_empty() and layer.mistakes.is_empty()
+  expect layer.common_rules().is_empty() and layer.mistakes.is_empty()
 }
 
 type WordChar = Char where not it.is_space() and it != '\u{feff}'
@@ -328,14 +324,14 @@ test "a rule is read as written, unless its bare keys are unprintable or aren't 
   bare_words = [keys, kept].filter(word => not word.is_quoted)
   bare_keys = bare_words.flat_map(word => word.meant())
   if bare_keys.first_where(c => words.spell([c]).contains(`\u`)) is some(hidden) {
-    expect layer.rules.is_empty() and layer.mistakes.size == 1
+    expect layer.common_rules().is_empty() and layer.mistakes.size == 1
     expect layer.mistakes[0].message.contains(" U+{Int(hidden).hex(4).upper_ascii()} ")
   } else if bare_words.any(word => word.written() != unicode.nfc(word.written())) {
-    expect layer.rules.is_empty() and layer.mistakes.size == 1
+    expect layer.common_rules().is_empty() and layer.mistakes.size == 1
     expect layer.mistakes[0].message.ends_with("(compose the word, or quote it)")
   } else {
     rule = Rule { text: text.meant(), kept: kept.meant(), place: Place { file: "f", line: 1 } }
-    expect layer.mistakes.is_empty() and layer.rules.get(keys.meant()) == rule
+    expect layer.mistakes.is_empty() and layer.common_rules().get(keys.meant()) == rule
   }
 }
 
@@ -350,8 +346,8 @@ fn KeysUse.read_keys(self, word: Str) -> Text? {
   layer = parse("f", "{@before}{word}{@after}")
   if not layer.mistakes.is_empty() { return none }
   match self {
-    :matched => Text.from_chars(layer.rules.keys()[0])
-    :kept => Text.from_chars(layer.rules.values()[0].kept)
+    :matched => Text.from_chars(layer.common_rules().keys()[0])
+    :kept => Text.from_chars(layer.common_rules().values()[0].kept)
     :erase => layer.erase.map(erase => "{erase.key}")
   }
 }
