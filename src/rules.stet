@@ -41,6 +41,12 @@ pub data Layer {
   mistakes: List<Mistake> = [],
 }
 
+// The lines that a file can have only one of.
+table Directive | with_article: Str {
+  start         | "a `start`"
+  erase         | "an `erase`"
+}
+
 type LineError =
   | not_utf8
   | bad_word(words.WordError)
@@ -53,9 +59,8 @@ type LineError =
   | not_one_name(keyword: Text)
   | bad_name
   | unprintable_name(Char)
-  | second_start(Place)
   | not_one_key
-  | second_erase(Place)
+  | repeated_directive(Directive, first: Place)
 
 fn LineError.message(self) -> Text {
   match self {
@@ -72,9 +77,9 @@ fn LineError.message(self) -> Text {
     :not_one_name(keyword) => "expected `{keyword} NAME`, and then the end of the line"
     :bad_name => "a mode's name can't be quoted, or be ->"
     :unprintable_name(c) => "unprintable {code_point(c)} in a mode's name"
-    :second_start(first) => "this file already has a `start`, on line {first.line}"
     :not_one_key => "expected `erase KEY`, with exactly one key (for Backspace, write \"\\b\")"
-    :second_erase(first) => "this file already has an `erase`, on line {first.line}"
+    :repeated_directive(directive, first) =>
+      "this file already has {directive.with_article}, on line {first.line}"
   }
 }
 
@@ -82,9 +87,8 @@ fn code_point(c: Char) -> Text { "U+{Int(c).hex(4).upper_ascii()}" }
 
 type Reader {
   layer: Layer = Layer {},
-  section: Section = :every_mode,
-  first_start: Place? = none,
-  first_erase: Place? = none,
+  section: Section = :every_mode,  // Where the next rule goes.
+  first_places: Map<Directive, Place> = Map(),
 }
 
 // Reads a rule file, which has at most one rule on each line. `file` names it in messages.
@@ -94,22 +98,10 @@ pub fn parse(file: Str, source: [u8]) -> Layer {
     place = Place { file, line: index + 1 }
     reader.add_line(line, place) catch error {
       reader.layer.mistakes.push(Mistake { place, message: error.message() })
-      reader.count_bad_line(line.utf8_lossy(), place)
     }
   }
 
   take reader.layer
-}
-
-// Whatever its mistake, a line still counts as a heading, or as the file's one `start` or `erase`.
-fn Reader.count_bad_line(edit self, line: Str, place: Place) {
-  if is_meant_as("mode", line) { @section = :bad_heading(place.line) }
-  if is_meant_as("start", line) and @first_start is none { @first_start = place }
-  if is_meant_as("erase", line) and @first_erase is none { @first_erase = place }
-}
-
-fn is_meant_as(keyword: Str, line: Str) -> Bool {
-  words.begins_with(line, [keyword]) and not words.begins_with(line, [keyword, "->"])
 }
 
 // These are all of Unicode's. If one were left out, a comment would hide the rules that follow it.
@@ -142,30 +134,83 @@ fn split_lines(source: [u8]) -> List<[u8]> {
   lines
 }
 
+type LineKind = heading | directive(Directive) | rule_or_blank
+
+// The first two words decide, exactly as they're written, so a line has a kind whatever its
+// mistake.
+table line_kind(first: Str, second: Str) -> LineKind {
+  _       | "->" => :rule_or_blank
+  "mode"  | _    => :heading
+  "start" | _    => :directive(:start)
+  "erase" | _    => :directive(:erase)
+  _       | _    => :rule_or_blank
+}
+
 fn Reader.add_line(edit self, line: [u8], place: Place) {
-  source = line.utf8() else fail LineError.not_utf8
-  if words.begins_with(source, ["#", "->"]) { fail LineError.unquoted_hash }
-  line_words = words.split(source) catch error { fail LineError.bad_word(error) }
-  match line_words {
-    [] => {}
-    [_, arrow, ..] if arrow.is_keyword("->") => @add_rule(line_words, place)
-    [first, ..] if first.is_keyword("mode") => {
-      name = only_name("mode", line_words[1..])
-      @layer.headings.push(Mention { name, place })
-      @section = :mode(name)
-    }
-    [first, ..] if first.is_keyword("start") => {
-      if @first_start is some(earlier) { fail LineError.second_start(earlier) }
-      @first_start = place
-      @layer.start = Mention { name: only_name("start", line_words[1..]), place }
-    }
-    [first, ..] if first.is_keyword("erase") => {
-      if @first_erase is some(earlier) { fail LineError.second_erase(earlier) }
-      @first_erase = place
-      @layer.erase = EraseKey { key: only_key(line_words[1..]), place }
-    }
+  (first, second) = words.first_two(line.utf8_lossy())
+  match line_kind(first, second) {
+    :heading => @add_heading(line, place)
+    :directive(directive) => @add_directive(directive, line, place)
+    :rule_or_blank => @add_rule(line, place)
+  }
+}
+
+fn Reader.add_heading(edit self, line: [u8], place: Place) {
+  @section = :bad_heading(place.line)  // This stays if the line turns out to have a mistake.
+  name = only_name("mode", read_words(line)[1..])
+  @layer.headings.push(Mention { name, place })
+  @section = :mode(name)
+}
+
+fn Reader.add_directive(edit self, directive: Directive, line: [u8], place: Place) {
+  // This comes first, since the line counts as the file's one even if it has a mistake.
+  first = @first_places.get_or_insert(directive, place)
+  rest = read_words(line)[1..]
+  if first != place { fail LineError.repeated_directive(directive, first) }
+  match directive {
+    :start => @layer.start = Mention { name: only_name("start", rest), place }
+    :erase => @layer.erase = EraseKey { key: only_key(rest), place }
+  }
+}
+
+fn Reader.add_rule(edit self, line: [u8], place: Place) {
+  line_words = read_words(line)
+  if line_words.is_empty() { return }
+  [matched, arrow, text, ..] = line_words else fail LineError.not_a_rule
+  if not arrow.is_keyword("->") { fail LineError.not_a_rule }
+  (kept, ending) = match line_words[3..] {
+    [keep, keys, ..] if keep.is_keyword("keep") => (copy keys, line_words[5..])
+    else => (words.Word { chars: [], is_quoted: false }, line_words[3..])
+  }
+
+  switch: Text? = match ending {
+    [] => none
+    [keyword, ..] if keyword.is_keyword("switch") => only_name("switch", ending[1..])
     else => fail LineError.not_a_rule
   }
+
+  // The text isn't checked, since emoji are joined by U+200D.
+  check_keys([matched, kept])
+
+  keys = Keys.of(copy matched.chars) else fail LineError.no_keys
+  rule = Rule { text: text.chars, kept: kept.chars, switch, place }
+  add_once(edit @layer.sections.get_or_insert(@section, Map()), keys, rule)
+  if switch is some(name) { @layer.switches.push(Mention { name, place }) }
+}
+
+fn add_once(edit rules: Rules, take keys: Keys, take rule: Rule) {
+  if rules.get(keys) is some(first) { fail LineError.repeated(first.place) }
+  rules[keys] = rule
+}
+
+fn read_words(line: [u8]) -> List<words.Word> {
+  source = line.utf8() else fail LineError.not_utf8
+  line_words = words.split(source) catch error { fail LineError.bad_word(error) }
+  if line_words.is_empty() and words.first_two(source) is ("#", "->") {
+    fail LineError.unquoted_hash
+  }
+
+  line_words
 }
 
 // Reads the words that follow a keyword.
@@ -191,33 +236,6 @@ fn check_keys(key_words: [words.Word]) {
   }
 
   if key_words.any(word => word.is_uncomposed()) { fail LineError.uncomposed_keys }
-}
-
-fn Reader.add_rule(edit self, line_words: [words.Word], place: Place) {
-  [matched, _, text, ..] = line_words else fail LineError.not_a_rule
-  (kept, ending) = match line_words[3..] {
-    [keep, keys, ..] if keep.is_keyword("keep") => (copy keys, line_words[5..])
-    else => (words.Word { chars: [], is_quoted: false }, line_words[3..])
-  }
-
-  switch: Text? = match ending {
-    [] => none
-    [keyword, ..] if keyword.is_keyword("switch") => only_name("switch", ending[1..])
-    else => fail LineError.not_a_rule
-  }
-
-  // The text isn't checked, since emoji are joined by U+200D.
-  check_keys([matched, kept])
-
-  keys = Keys.of(copy matched.chars) else fail LineError.no_keys
-  rule = Rule { text: text.chars, kept: kept.chars, switch, place }
-  add_once(edit @layer.sections.get_or_insert(@section, Map()), keys, rule)
-  if switch is some(name) { @layer.switches.push(Mention { name, place }) }
-}
-
-fn add_once(edit rules: Rules, take keys: Keys, take rule: Rule) {
-  if rules.get(keys) is some(first) { fail LineError.repeated(first.place) }
-  rules[keys] = rule
 }
 
 // Writes a rule as a line of a rule file.

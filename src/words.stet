@@ -28,15 +28,14 @@ pub fn split(line: Str) -> List<Word> {
   }
 }
 
-// Whether these are the line's first words, exactly as they're written. It looks inside a comment.
-pub fn begins_with(line: Str, first_words: [Str]) -> Bool {
+// The line's first two words, exactly as they're written, with "" for one that it lacks. It looks
+// inside a comment.
+pub fn first_two(line: Str) -> (Str, Str) {
   var scanner = scan.new(line)
-  for word in first_words {
-    _ = scanner.eat_chars_while(is_gap)
-    if scanner.eat_chars_while(c => not is_gap(c)) != word { return false }
-  }
-
-  true
+  _ = scanner.eat_chars_while(is_gap)
+  first = scanner.eat_chars_while(c => not is_gap(c))
+  _ = scanner.eat_chars_while(is_gap)
+  (first, scanner.eat_chars_while(c => not is_gap(c)))
 }
 
 // A byte order mark counts as white space. Joining files leaves one in the middle, where it would
