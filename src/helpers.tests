@@ -10,11 +10,11 @@ pub fn layers_of(source: Str) -> List<Layer> {
   List.filled_by(files.size, at => rules.parse("{at + 1}", files[at].replace(";", "\n")))
 }
 
-// A mode needn't be reachable here.
+// A mode needn't be named by a `switch` or `start` here.
 pub fn modes_of(source: Str) -> Modes {
   layers = layers_of(source)
   expect layers.all(layer => layer.mistakes.is_empty())
-  modes.combine(layers).modes
+  modes.combine(layers)
 }
 
 // In kana, `; -> ! switch plain` and `;k -> ""`. Plain has no rules.

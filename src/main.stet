@@ -5,6 +5,7 @@ import system
 import ./compiler
 import ./listing
 import ./matcher
+import ./mistakes
 import ./modes { Modes }
 import ./replay
 import ./rules { Layer }
@@ -93,16 +94,20 @@ fn read_layers(files: [cli.File]) -> Modes {
     layers.size == files.size and every at, layer in layers { reads.get(at)?.result == layer }
   }
 
-  claim if succeeds {
-    last modes.combine returned layered and layered.mistakes.is_empty() and result == layered.modes
+  // They're only layered if they have no mistakes.
+  claim before modes.combine(layers) {
+    last mistakes.find(checked) returned found and identical(checked, layers) and found.is_empty()
   }
 
-  layered = modes.combine(files.map(file => read_layer(file)))
-  if not layered.mistakes.is_empty() {
-    fail Failure.rejected(layered.mistakes.map(mistake => "{mistake.place}: {mistake.message}"))
+  claim if succeeds { last modes.combine returned layered and result == layered }
+
+  layers = files.map(file => read_layer(file))
+  found = mistakes.find(layers)
+  if not found.is_empty() {
+    fail Failure.rejected(found.map(mistake => "{mistake.place}: {mistake.message}"))
   }
 
-  layered.modes
+  modes.combine(layers)
 }
 
 fn describe_loop(endless: matcher.Endless, mode: Str) -> List<Text> {
