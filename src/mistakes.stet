@@ -14,7 +14,7 @@ pub fn find(layers: [Layer]) -> List<Mistake> {
   headed = headed_modes(layers)
   starting = starting_mode(layers)
   erase = erase_key(layers)
-  var accounted_for = meant_modes(layers), mistakes = List<Mistake>()
+  var unreported = never_named_modes(layers), mistakes = List<Mistake>()
   for at, layer in layers {
     invariant every done in layers[..at] {
       every mistake in done.mistakes { mistakes.has(mistake) }
@@ -22,14 +22,15 @@ pub fn find(layers: [Layer]) -> List<Mistake> {
 
     invariant if layers[..at].all(done => fits_in(done, layers)) {
       mistakes == layers[..at].flat_map(done => done.mistakes)
-        and every name: Text { accounted_for.has(name) == is_meant(layers, name) }
+        and every name: Text { unreported.has(name) == is_never_named(layers, name) }
     } else {
       mistakes.size > layers[..at].flat_map(done => done.mistakes).size
     }
 
-    misnamed =
-      lacking_headings(layer, headed) + never_named(layer.headings, starting, edit accounted_for)
-    mistakes.extend(merged(layer.mistakes, one_to_a_line(misnamed, erase_clashes(layer, erase))))
+    name_mistakes =
+      lacking_headings(layer, headed) + never_named_headings(layer, starting, edit unreported)
+    more = one_to_a_line(name_mistakes, erase_clashes(layer, erase))
+    mistakes.extend(merged(layer.mistakes, more))
   }
 
   mistakes
@@ -48,35 +49,35 @@ fn lacking_headings(layer: Layer, headed: Set<Text>) -> List<Mistake> {
   })
 }
 
-fn meant_modes(layers: [Layer]) -> Set<Text> {
-  claim every name: Text { result.has(name) == is_meant(layers, name) }
+fn never_named_modes(layers: [Layer]) -> Set<Text> {
+  claim every name: Text { result.has(name) == is_never_named(layers, name) }
 
-  var meant = Set<Text>()
-  if only_mode(layers) is some(name) { meant.add(name) }
-  if winning_start(layers) is some(name) { meant.add(name) }
+  headed = headed_modes(layers)
+  if headed.keys() is [_] { return Set() }
+  headed.difference(named_modes(layers))
+}
+
+fn named_modes(layers: [Layer]) -> Set<Text> {
+  claim every name: Text { result.has(name) == is_named(layers, name) }
+
+  var named = Set<Text>()
+  if winning_start(layers) is some(name) { named.add(name) }
   for layer in layers {
-    for switch in layer.switches { meant.add(switch.name) }
+    for switch in layer.switches { named.add(switch.name) }
   }
 
-  meant
+  named
 }
 
-fn only_mode(layers: [Layer]) -> Text? {
-  claim every name: Text { (result == name) == is_only_mode(layers, name) }
-
-  [only] = headed_modes(layers).keys() else return none
-  only
-}
-
-// A mode is accounted for if it's plainly meant, or it has been reported at an earlier heading.
-fn never_named(headings: [Mention], starting: Str, edit accounted_for: Set<Text>) -> List<Mistake> {
-  claim result.is_empty() == headings.all(heading => (old accounted_for).has(heading.name))
-  claim if result.is_empty() { identical(accounted_for, old accounted_for) }
+// Reports each of the `unreported` modes at its first heading in this file, and crosses it off.
+fn never_named_headings(layer: Layer, starting: Str, edit unreported: Set<Text>) -> List<Mistake> {
+  claim result.is_empty() == layer.headings.all(heading => not (old unreported).has(heading.name))
+  claim if result.is_empty() { identical(unreported, old unreported) }
 
   var mistakes = List<Mistake>()
-  for heading in headings {
-    if accounted_for.has(heading.name) { continue }
-    accounted_for.add(heading.name)
+  for heading in layer.headings {
+    if not unreported.has(heading.name) { continue }
+    _ = unreported.swap_remove(heading.name)
     reason = if heading.name == starting {
       "no `start` names it (check its spelling, or add `start {starting}`)"
     } else {
@@ -153,17 +154,22 @@ spec fn fits_in(layer: Layer, layers: [Layer]) -> Bool {
     and if erase_key(layers) is some(erase) { is_without(layer, erase.key) }
 }
 
-// Whether each `switch` and `start` in this file names a heading, and each of its modes is
-// plainly meant.
+// Whether each `switch` and `start` in this file names a heading, and each of its modes is named if
+// it has to be.
 spec fn are_names_right(layer: Layer, layers: [Layer]) -> Bool {
   (every switch in layer.switches { has_heading(layers, switch.name) })
     and (if layer.start is some(chosen) { has_heading(layers, chosen.name) })
-    and every heading in layer.headings { is_meant(layers, heading.name) }
+    and every heading in layer.headings { not is_never_named(layers, heading.name) }
 }
 
-// Coming first isn't enough, since the first heading may be the one that's misspelled.
-spec fn is_meant(layers: [Layer], name: Text) -> Bool {
-  is_switched_to(layers, name) or is_winning_start(layers, name) or is_only_mode(layers, name)
+// Whether this is one of several modes, and only its headings have its name. Coming first is no
+// excuse, since the first heading may be the one that's misspelled.
+spec fn is_never_named(layers: [Layer], name: Text) -> Bool {
+  has_heading(layers, name) and not is_only_mode(layers, name) and not is_named(layers, name)
+}
+
+spec fn is_named(layers: [Layer], name: Text) -> Bool {
+  is_switched_to(layers, name) or is_winning_start(layers, name)
 }
 
 spec fn is_switched_to(layers: [Layer], name: Text) -> Bool {
@@ -187,8 +193,6 @@ spec fn are_without(written: Rules, key: Char) -> Bool {
 // Rules are never split off into a mode that only a heading names.
 pub proof fn several_modes_are_named(layers: [Layer]) {
   claim if find(layers).is_empty() and modes.combine(layers).names.size > 1 {
-    every name in modes.combine(layers).names {
-      is_switched_to(layers, name) or is_winning_start(layers, name)
-    }
+    every name in modes.combine(layers).names { is_named(layers, name) }
   }
 }
