@@ -1,14 +1,16 @@
-// The command line. Only this module reads and writes anything.
+// The command line: its options, its three commands and its exit codes.
 import cli
 import io
 import system
 import ./compiler
+import ./failure { Failure }
 import ./listing
 import ./matcher
 import ./mistakes
 import ./modes { Modes }
 import ./replay
 import ./rules { Layer }
+import ./saving { save_table }
 import ./states { Table, unnamed }
 import ./table_file
 import ./words
@@ -37,17 +39,8 @@ data ReplayOptions {
 Options is cli.Cli { command as "COMMAND" }
 CompileOptions is cli.Cli { out as "-o --out TABLE" }
 
-// The ways that a run can fail. Each holds the message for the user.
-type Failure = rejected(List<Text>) | bad_input(Text) | write_failed(Text)
-
-// No file is saved over unless it has just been read, and found to be empty or a table.
-claim before io.save_or_print(out, _) {
-  if out is some(path) {
-    is_standard_stream(path) or is_no_file(path) or holds_at_most_a_table(path)
-  }
-}
-
-claim never uses files except [files.read, io.save_or_print]
+// Nothing gets around the guard in saving.stet.
+claim never uses files except [files.read, save_table]
 
 // Samples are never read from the file that the results go to.
 claim before io.each_stdin_line(_, _) {
@@ -65,19 +58,6 @@ fn stdout_path() -> Path { "/dev/stdout" }
 
 spec fn are_one_file(first: io.Stat?, second: io.Stat?) -> Bool {
   first?.kind is some(:file) and first?.device == second?.device and first?.inode == second?.inode
-}
-
-// These are only ever added to, even if the shell has sent them to a file.
-fn is_standard_stream(path: Path) -> Bool {
-  path.display() is "/dev/stdout" | "/dev/stderr" | "/dev/fd/1" | "/dev/fd/2"
-}
-
-spec fn is_no_file(path: Path) -> Bool {
-  last io.stat(path) returned found and found?.kind is not some(:file | :unknown)
-}
-
-spec fn holds_at_most_a_table(path: Path) -> Bool {
-  last io.read(path) returned held and (held.is_empty() or last table_file.decode(held) returned _)
 }
 
 fn read_bytes(file: cli.File) -> List<u8> {
@@ -120,31 +100,6 @@ fn describe_loop(endless: matcher.Endless, mode: Str) -> List<Text> {
   [heading] + Set.of(lines).keys()
 }
 
-fn is_table(source: [u8]) -> Bool {
-  _ = table_file.decode(source) catch _ { return false }
-  true
-}
-
-// Devices and pipes hold nothing that could be lost, and reading one might never end.
-fn may_overwrite(path: Path) -> Bool {
-  if is_standard_stream(path) or io.stat(path)?.kind is not some(:file | :unknown) { return true }
-  held = io.read(path)
-  held.is_empty() or is_table(held)
-}
-
-fn save_table(take state_table: Table, out: Path?) {
-  encoded = table_file.encode(state_table)
-  drop(state_table)  // This makes room to load the old one.
-  if out is some(path) {
-    is_allowed = may_overwrite(path) catch error { fail Failure.write_failed("{error}") }
-    if not is_allowed {
-      fail Failure.bad_input("{path} isn't a table; remove it if it should be replaced")
-    }
-  }
-
-  io.save_or_print(out, add => add(encoded)) catch error { fail Failure.write_failed("{error}") }
-}
-
 fn run_compile(files: [cli.File], out: Path?) {
   // The only table that's saved is the one that these files compiled to.
   claim before read_layers(named) { named == files }
@@ -153,21 +108,8 @@ fn run_compile(files: [cli.File], out: Path?) {
     last compiler.compile returned compiled and identical(saved, compiled)
   }
 
-  claim never uses files except [files.read, save_table]
-
   layered = read_layers(files)
-  if out is some(path) {
-    for file in files {
-      is_input = io.is_same_file(file.path(), path) catch error {
-        fail Failure.write_failed("{error}")
-      }
-
-      if is_input {
-        fail Failure.bad_input("--out would overwrite the rules in {file.text()}")
-      }
-    }
-  }
-
+  if out is some(path) { saving.refuse_if_rule_file(path, files) }
   state_table = compiler.compile(layered) catch endless {
     fail Failure.rejected(describe_loop(endless, layered.names[endless.mode]))
   }
@@ -245,8 +187,8 @@ fn report(exit_code: u8, lines: [Text]) -> u8 {
 
 fn main() -> u8 {
   options = cli.read<Options>("keytable") catch error { return cli.report(error) }
-  run(options.command) catch failure {
-    return match failure {
+  run(options.command) catch error {
+    return match error {
       :rejected(lines) => report(1, lines)
       :bad_input(message) => report(2, [message])
       :write_failed(message) => report(3, [message])
