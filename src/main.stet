@@ -10,6 +10,7 @@ import ./mistakes
 import ./modes { Modes }
 import ./replay
 import ./rules { Layer }
+import ./samples
 import ./saving { save_table }
 import ./states { Table, unnamed }
 import ./table_file
@@ -42,23 +43,9 @@ CompileOptions is cli.Cli { out as "-o --out TABLE" }
 // Nothing gets around the guard in saving.stet.
 claim never uses files except [files.read, save_table]
 
-// Samples are never read from the file that the results go to.
-claim before io.each_stdin_line(_, _) {
-  any io.stat(from) returned input {
-    any io.stat(to) returned output {
-      from == stdin_path() and to == stdout_path() and not are_one_file(input, output)
-    }
-  }
-}
-
+// Nor around the one in samples.stet.
+claim never uses io.each_stdin_line except [samples.each_input_sample]
 claim never uses Stdin except [io.each_stdin_line, read_bytes]
-
-fn stdin_path() -> Path { "/dev/stdin" }
-fn stdout_path() -> Path { "/dev/stdout" }
-
-spec fn are_one_file(first: io.Stat?, second: io.Stat?) -> Bool {
-  first?.kind is some(:file) and first?.device == second?.device and first?.inode == second?.inode
-}
 
 fn read_bytes(file: cli.File) -> List<u8> {
   io.reader(file.path()).read_all() catch error { fail Failure.bad_input("{error}") }
@@ -123,43 +110,9 @@ fn read_table(file: cli.File) -> Table {
   }
 }
 
-fn each_input_sample(visit: fn([u8]) fails Failure) {
-  if is_input_the_output() {
-    fail Failure.bad_input(
-      "standard input and output are the same file, so replay would read its own results"
-    )
-  }
-
-  io.each_stdin_line(line => visit(without_leading_marks(line)))
-}
-
-// Joining files can leave byte order marks at the start of any line.
-fn without_leading_marks(line: [u8]) -> [u8] {
-  var rest = line
-  while rest.strip_prefix("\u{feff}") is some(after_mark) { rest = after_mark }
-  rest
-}
-
-// A terminal is often both, but doesn't give back what's written to it.
-fn is_input_the_output() -> Bool {
-  match (io.stat(stdin_path()), io.stat(stdout_path())) {
-    (some(input), some(output)) => input.kind is :file and input.is_same_file(output)
-    else => false
-  }
-}
-
-// The samples are the arguments or, if there are none, the lines of standard input.
-fn each_sample(arguments: [Text], visit: fn([u8]) fails Failure) {
-  if arguments.is_empty() {
-    each_input_sample(visit) catch io.Error(error) { fail Failure.bad_input("{error}") }
-  } else {
-    for argument in arguments { visit(system.raw_name_bytes(argument)) }
-  }
-}
-
-fn run_replay(state_table: Table, samples: [Text], options: ReplayOptions) {
+fn run_replay(state_table: Table, arguments: [Text], options: ReplayOptions) {
   var number = 0
-  each_sample(samples, sample => {
+  samples.each_sample(arguments, sample => {
     number += 1
     text = sample.utf8() else fail Failure.bad_input("sample {number} isn't UTF-8")
     keys = text.char_list()
@@ -176,7 +129,7 @@ fn run(command: Command) {
   match command {
     :compile(files, options) => run_compile(files, options.out?.path())
     :show(file) => Console.print(listing.text(read_table(file)).trim_end())
-    :replay(file, samples, options) => run_replay(read_table(file), samples, options)
+    :replay(file, arguments, options) => run_replay(read_table(file), arguments, options)
   }
 }
 
