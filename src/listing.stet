@@ -1,7 +1,10 @@
 // Lists a table for people to read.
-import unicode
+import ./columns { Columns, with_mode }
 import ./states { Table }
 import ./words { spell }
+
+// A wider cell, such as a form letter, doesn't widen its column.
+const max_column_width = 40
 
 // Each state has a row for each of its moves, and then one for its fallback.
 pub fn text(state_table: Table) -> Text {
@@ -27,34 +30,8 @@ pub fn text(state_table: Table) -> Text {
     rows.push(with_mode(state_table, mode, other))
   }
 
-  line_up(rows)
-}
-
-// If the table has modes, they're the second column.
-pub fn with_mode(state_table: Table, mode: Str, take row: List<Text>) -> List<Text> {
-  if not state_table.has_modes() { return row }
-  row.reserve_exact(1)  // A listing holds all its rows at once.
-  row.insert(1, mode)
-  row
-}
-
-// A wider cell, such as a form letter, pushes along the rest of its own row and no other.
-const max_column_width = 40
-
-fn line_up(rows: [List<Text>]) -> Text {
-  var widths = [0; 6], lines = ""
-  for row in rows {
-    for column, cell in row {
-      width = unicode.display_width(cell)
-      if width <= max_column_width { widths[column] = max(widths[column], width) }
-    }
-  }
-
-  for row in rows {
-    var line = ""
-    for column, cell in row { line.add("{unicode.pad_end(cell, widths[column])}  ") }
-    lines.add("{line.trim_end()}\n")
-  }
-
+  var columns = Columns(max_column_width), lines = ""
+  for row in rows { columns.measure(row) }
+  for row in rows { lines.add("{columns.line_up(row)}\n") }
   lines
 }

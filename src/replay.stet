@@ -1,14 +1,13 @@
 // Replays sample typing on a table, and shows the text after every key.
-import unicode
-import ./listing { with_mode }
+import ./columns { Columns, with_mode }
 import ./states { Table, start }
 import ./words
 
 // Passes `visit` a heading, a row for each key, and a row for the end of the input.
 fn each_row(state_table: Table, keys: [Char], visit: fn([Text])) {
-  claim show.calls.size == keys.size + 2
-  claim before show(row, _) {
-    number = show.calls.size
+  claim emit_row.calls.size == keys.size + 2
+  claim before emit_row(row, _) {
+    number = emit_row.calls.size
     if number > keys.size {
       is_end_row(row, state_table, keys)
     } else if number > 0 {
@@ -16,7 +15,7 @@ fn each_row(state_table: Table, keys: [Char], visit: fn([Text])) {
     }
   }
 
-  show(with_mode(state_table, "mode", ["key", "committed", "pending", "pending keys"]), visit)
+  emit_row(with_mode(state_table, "mode", ["key", "committed", "pending", "pending keys"]), visit)
   var committed = List<Char>(), current: Size = start
   for at, key in keys {
     invariant committed == state_table.committed(start, keys[..at])
@@ -32,15 +31,15 @@ fn each_row(state_table: Table, keys: [Char], visit: fn([Text])) {
       cell(state.fallback),
       cell(state.pending),
     ]
-    show(with_mode(state_table, state_table.modes[state.mode], cells), visit)
+    emit_row(with_mode(state_table, state_table.modes[state.mode], cells), visit)
   }
 
   last_mode = state_table.modes[state_table.states[current].retry]
-  show(with_mode(state_table, last_mode, ["(end)", cell(state_table.final_text(keys))]), visit)
+  emit_row(with_mode(state_table, last_mode, ["(end)", cell(state_table.final_text(keys))]), visit)
 }
 
 // Every row goes through here, since a claim can't name the calls of a closure.
-fn show(row: [Text], visit: fn([Text])) { visit(row) }
+fn emit_row(row: [Text], visit: fn([Text])) { visit(row) }
 
 // Whether the row has the last key that was typed, any mode, the committed text, what would be
 // added to that if the input ended, and the pending keys.
@@ -77,16 +76,7 @@ fn cell(chars: [Char]) -> Text {
 // Writes the rows in aligned columns. Each row repeats all that's committed, so together they can
 // be very large. They're made twice, first to measure them, so that only one is ever in memory.
 pub fn write(state_table: Table, keys: [Char], print_line: fn(Str)) {
-  var widths = [0; 5]
-  each_row(state_table, keys, row => {
-    for column, text in row {
-      widths[column] = max(widths[column], unicode.display_width(text))
-    }
-  })
-
-  each_row(state_table, keys, row => {
-    var line = ""
-    for column, text in row { line.add(unicode.pad_end(text, widths[column] + 2)) }
-    print_line(line.trim_end())
-  })
+  var columns = Columns()
+  each_row(state_table, keys, row => columns.measure(row))
+  each_row(state_table, keys, row => print_line(columns.line_up(row)))
 }
