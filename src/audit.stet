@@ -151,19 +151,13 @@ pub fn passes(state_table: Table, modes: Modes) -> Bool {
 
   if state_table.modes != modes.names { return false }
   for mode in 0..modes.names.size {
-    if not passes_in(state_table, modes, mode) { return false }
+    if not mode_passes(state_table, modes, mode) { return false }
   }
 
-  erase = modes.erase else return true
-  if modes.rules.any(rules => rules.any((_, rule) => rule.kept.has(erase))) { return false }
-  for state in 0..state_table.states.size {
-    if not can_erase(state_table, state, erase) { return false }
-  }
-
-  true
+  erase_key_passes(state_table, modes)
 }
 
-fn passes_in(state_table: Table, modes: Modes, mode: Size) -> Bool {
+fn mode_passes(state_table: Table, modes: Modes, mode: Size) -> Bool {
   require mode < modes.names.size
   claim if result { is_right_in(state_table, modes, mode) }
 
@@ -182,7 +176,7 @@ fn passes_in(state_table: Table, modes: Modes, mode: Size) -> Bool {
       _rest.has(done) or waits_well(state_table, modes, mode, partials, done)
     }
 
-    if not can_wait(state_table, modes, mode, partials, keys) { return false }
+    if not partial_match_passes(state_table, modes, mode, partials, keys) { return false }
   }
 
   prove every keys: Chars {
@@ -196,6 +190,20 @@ fn passes_in(state_table: Table, modes: Modes, mode: Size) -> Bool {
   } by {
     audit_suffices(state_table, modes, mode, partials, keys.chars)
     partial_is_undecided(rules, partials, keys.chars)
+  }
+
+  true
+}
+
+// If there's an erase key, no rule may keep it, and it has to work in every state.
+fn erase_key_passes(state_table: Table, modes: Modes) -> Bool {
+  claim if result { meaning.never_keeps_erase(modes) }
+  claim if result and modes.erase is some(key) { always_erases(state_table, key) }
+
+  erase = modes.erase else return true
+  if modes.rules.any(rules => rules.any((_, rule) => rule.kept.has(erase))) { return false }
+  for state in 0..state_table.states.size {
+    if not can_erase(state_table, state, erase) { return false }
   }
 
   true
@@ -261,7 +269,7 @@ fn is_settled(state_table: Table, modes: Modes, mode: Size, keys: [Char]) -> Boo
 
 // Whether the table has this partial match as its pending keys, and is right if the input ends
 // there, or a key cuts it short.
-fn can_wait(
+fn partial_match_passes(
   state_table: Table,
   modes: Modes,
   mode: Size,
