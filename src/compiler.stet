@@ -6,6 +6,9 @@ import ./meaning { lacks_erase }
 import ./modes { Modes }
 import ./states { Chars, Move, State, Table }
 
+// There are three steps. It makes the plain states, changes them to release text as soon as it's
+// certain, and audits the finished table against the rules.
+//
 // Fails with `matcher.Endless` if some typing would feed keys back forever.
 pub fn compile(modes: Modes) -> Table {
   claim if succeeds { result.modes == modes.names }
@@ -16,6 +19,8 @@ pub fn compile(modes: Modes) -> Table {
     every mode in 0..modes.names.size {
       every keys: Chars { meaning.ends(modes, mode, keys.chars) }
     }
+  } by {
+    meaning.every_typing_ends(modes, mode, keys.chars)
   }
 
   // Until the erase key is pressed, the final text and the last mode are what the rules make of it.
@@ -25,6 +30,8 @@ pub fn compile(modes: Modes) -> Table {
         if lacks_erase(modes, keys.chars) { audit.has_the_text(result, modes, mode, keys.chars) }
       }
     }
+  } by {
+    audit.text_follows(result, modes, mode, keys.chars)
   }
 
   // The pending keys are the ones that are waiting to see whether a longer rule matches, and the
@@ -37,12 +44,20 @@ pub fn compile(modes: Modes) -> Table {
         }
       }
     }
+  } by {
+    audit.pending_keys_follow(result, modes, mode, keys.chars)
   }
 
   // After any typing, a press erases one pending key. Typing goes on as if from the others alone,
   // so the claims above apply again.
-  claim if succeeds and modes.erase is some(erase) {
-    every keys: Chars { result.erases_and_goes_on(keys.chars, erase) }
+  claim if succeeds {
+    every erase: Char {
+      every keys: Chars {
+        if modes.erase == erase { result.erases_and_goes_on(keys.chars, erase) }
+      }
+    }
+  } by {
+    audit.erasing_follows(result, keys.chars, erase)
   }
 
   // Rules are only rejected for a typing that really would be fed back forever.
@@ -53,48 +68,14 @@ pub fn compile(modes: Modes) -> Table {
   // After any typing, the committed text is exactly what no later key could change.
   claim if succeeds {
     every keys: Chars { result.commits_what_is_certain(keys.chars) }
+  } by {
+    early.releases_all_that_is_certain(result, keys.chars)
   }
 
   plain = plain_states(Matcher.new(modes))
-  state_table =
-    Table.from_states(early.release(plain), modes.names) else panic("each move leads to a state")
+  released = early.release(plain)
+  state_table = Table.from_states(released, modes.names) else panic("each move leads to a state")
   if not audit.passes(state_table, modes) { panic("the table doesn't do what its rules say") }
-  prove every mode in 0..modes.names.size {
-    every keys: Chars { meaning.ends(modes, mode, keys.chars) }
-  } by {
-    meaning.every_typing_ends(modes, mode, keys.chars)
-  }
-
-  prove every mode in 0..modes.names.size {
-    every keys: Chars {
-      if lacks_erase(modes, keys.chars) { audit.has_the_text(state_table, modes, mode, keys.chars) }
-    }
-  } by {
-    audit.text_follows(state_table, modes, mode, keys.chars)
-  }
-
-  prove every mode in 0..modes.names.size {
-    every keys: Chars {
-      if lacks_erase(modes, keys.chars) {
-        audit.has_the_pending_keys(state_table, modes, mode, keys.chars)
-      }
-    }
-  } by {
-    audit.pending_keys_follow(state_table, modes, mode, keys.chars)
-  }
-
-  prove every erase: Char {
-    every keys: Chars {
-      if modes.erase == erase { state_table.erases_and_goes_on(keys.chars, erase) }
-    }
-  } by {
-    audit.erasing_follows(state_table, keys.chars, erase)
-  }
-
-  prove every keys: Chars { state_table.commits_what_is_certain(keys.chars) } by {
-    early.releases_all_that_is_certain(state_table, keys.chars)
-  }
-
   state_table
 }
 
