@@ -134,11 +134,12 @@ fn split_lines(source: [u8]) -> List<[u8]> {
   lines
 }
 
-type LineKind = heading | directive(Directive) | rule_or_blank
+type LineKind = heading | directive(Directive) | unquoted_hash | rule_or_blank
 
 // The first two words decide, exactly as they're written, so a line has a kind whatever its
 // mistake.
 table line_kind(first: Str, second: Str) -> LineKind {
+  "#"     | "->" => :unquoted_hash
   _       | "->" => :rule_or_blank
   "mode"  | _    => :heading
   "start" | _    => :directive(:start)
@@ -147,25 +148,27 @@ table line_kind(first: Str, second: Str) -> LineKind {
 }
 
 fn Reader.add_line(edit self, line: [u8], place: Place) {
-  (first, second) = words.first_two(line.utf8_lossy())
+  source = line.utf8()
+  (first, second) = words.first_two(source else line.utf8_lossy()[..])
   match line_kind(first, second) {
-    :heading => @add_heading(line, place)
-    :directive(directive) => @add_directive(directive, line, place)
-    :rule_or_blank => @add_rule(line, place)
+    :heading => @add_heading(source, place)
+    :directive(directive) => @add_directive(directive, source, place)
+    :unquoted_hash => fail if source is none { LineError.not_utf8 } else { LineError.unquoted_hash }
+    :rule_or_blank => @add_rule(read_words(source), place)
   }
 }
 
-fn Reader.add_heading(edit self, line: [u8], place: Place) {
+fn Reader.add_heading(edit self, source: Str?, place: Place) {
   @section = :bad_heading(place.line)  // This stays if the line turns out to have a mistake.
-  name = only_name("mode", read_words(line)[1..])
+  name = only_name("mode", read_words(source)[1..])
   @layer.headings.push(Mention { name, place })
   @section = :mode(name)
 }
 
-fn Reader.add_directive(edit self, directive: Directive, line: [u8], place: Place) {
+fn Reader.add_directive(edit self, directive: Directive, source: Str?, place: Place) {
   // This comes first, since the line counts as the file's one even if it has a mistake.
   first = @first_places.get_or_insert(directive, place)
-  rest = read_words(line)[1..]
+  rest = read_words(source)[1..]
   if first != place { fail LineError.repeated_directive(directive, first) }
   match directive {
     :start => @layer.start = Mention { name: only_name("start", rest), place }
@@ -173,8 +176,7 @@ fn Reader.add_directive(edit self, directive: Directive, line: [u8], place: Plac
   }
 }
 
-fn Reader.add_rule(edit self, line: [u8], place: Place) {
-  line_words = read_words(line)
+fn Reader.add_rule(edit self, line_words: [words.Word], place: Place) {
   if line_words.is_empty() { return }
   [matched, arrow, text, ..] = line_words else fail LineError.not_a_rule
   if not arrow.is_keyword("->") { fail LineError.not_a_rule }
@@ -203,14 +205,10 @@ fn add_once(edit rules: Rules, take keys: Keys, take rule: Rule) {
   rules[keys] = rule
 }
 
-fn read_words(line: [u8]) -> List<words.Word> {
-  source = line.utf8() else fail LineError.not_utf8
-  line_words = words.split(source) catch error { fail LineError.bad_word(error) }
-  if line_words.is_empty() and words.first_two(source) is ("#", "->") {
-    fail LineError.unquoted_hash
-  }
-
-  line_words
+// There's no `source` if the line isn't UTF-8.
+fn read_words(source: Str?) -> List<words.Word> {
+  line = source else fail LineError.not_utf8
+  words.split(line) catch error { fail LineError.bad_word(error) }
 }
 
 // Reads the words that follow a keyword.

@@ -33,6 +33,12 @@ test "a line that begins with # and an arrow is a mistake, whatever follows" {
   expect mistakes(line) == [`f:1 # begins a comment (for the key # itself, write "#")`]
 }
 
+test "a line that isn't UTF-8 is reported as that, whatever its kind" {
+  beginning = each("#", "# ->", "a ->", "mode", "start", "erase")
+  expect mistakes(concat(["start a\nerase <\n{beginning} ", [0x82]]))
+    == ["f:3 the line isn't UTF-8"]
+}
+
 test "every mistake is reported, with its line" {
   source = concat(["a -> b\n\"\" -> b\n\"a\" -> c\n\"u -> ü\nka -> ", [0x82, 0xa9]])
   expect mistakes(source) == [
